@@ -1,0 +1,3 @@
+# Blending fuel pumps
+
+A simulated forecourt, for developers of a filling station's register.

@@ -1,0 +1,51 @@
+// Handles one connection. A change gets its reply only once it's on disk, and a query sees only
+// what's on disk.
+import error
+import net
+import server/listener
+import ./refusal { Refusal }
+import ./register
+import ./state
+import ./wire
+
+const max_line_size = 256
+
+// A client that's stopped in a debugger should keep its connection.
+pub const options: listener.Options = listener.Options { idle_timeout: 1h, read_timeout: 1m }
+
+pub fn handle_connection(edit connection: listener.Connection) {
+  loop {
+    connection.mark_idle()  // A shutdown doesn't wait for a connection that is between requests.
+    line = connection.read_line(max_line_size)
+
+    // A client that sends something else may be speaking another protocol, so its later lines
+    // mustn't run as commands.
+    reply = respond(line) else return connection.send("? ERR unknown\n")
+    connection.send("{reply}\n")
+  }
+}
+
+// Returns none if the line isn't a command.
+fn respond(line: [u8]) -> Text? {
+  request = wire.split(line) catch _ { return none }
+  answer = carry_out(request) catch e {
+    match e {
+      Refusal(:unknown) => return none
+      Refusal(reason) => return "{request.address} ERR {reason.name}"
+      error.Error(failure) => {
+        Log.line("can't save a change: {failure}")
+        return "{request.address} ERR down"
+      }
+    }
+  }
+
+  if answer.is_empty() { "{request.address} OK" } else { "{request.address} OK {answer}" }
+}
+
+fn carry_out(request: wire.Request) -> Text {
+  register.query(state.saved(), request)
+    else state.change(forecourt => register.run(edit forecourt, request))
+}
+
+// The protocol has no message for the end of a connection.
+pub fn send_goodbye(_socket: net.Conn, _reason: listener.EndReason) {}

@@ -1,0 +1,38 @@
+// The parts of a request, which is a line of words: an address, a command and its arguments.
+import ./forecourts { Address }
+import ./fuels { Grade }
+import ./refusal { Refusal }
+
+// The address of the whole forecourt.
+pub const everyone = "*"
+
+pub data Request { address: Str, command: Str, arguments: List<Str> }
+
+pub fn split(line: [u8]) -> Request {
+  text = line.utf8() else fail Refusal.unknown
+  words = text.words().list()
+  [address, command, ..] = words[..] else fail Refusal.unknown
+  if address != everyone and not address.bytes.all(c => c.is_digit()) { fail Refusal.unknown }
+  Request { address, command, arguments: copy words[2..] }
+}
+
+pub fn Request.pump(self) -> Address {
+  number = @address.parse_digits(10) else fail Refusal.address
+  Address.of(number) else fail Refusal.address
+}
+
+pub fn Request.no_arguments(self) {
+  if not @arguments.is_empty() { fail Refusal.args }
+}
+
+pub fn Request.two_arguments(self) -> (Str, Str) {
+  [first, second] = @arguments[..] else fail Refusal.args
+  (first, second)
+}
+
+pub fn number(word: Str) -> Int { word.parse_digits(10) else fail Refusal.args }
+
+pub fn grade(word: Str) -> Grade {
+  octane = number(word)
+  Grade.all.first_where(each => each.octane == octane) else fail Refusal.args
+}
