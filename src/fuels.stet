@@ -1,11 +1,33 @@
-// The grades that are sold.
+// The two base fuels, which are 87 and 93 octane, and the grades that are made of them.
 
-pub table Grade | octane: Int {
-  regular       | 87
-  midgrade      | 89
-  plus          | 91
-  premium       | 93
+// `high_thirds` is how much of the grade is the high-octane fuel.
+pub table Grade | octane: Int | high_thirds: Int {
+  regular       | 87          | 0
+  midgrade      | 89          | 1
+  plus          | 91          | 2
+  premium       | 93          | 3
+}
+
+// Each grade's recipe gives the octane that it's sold as.
+claim every grade: Grade {
+  3 * grade.octane == 87 * (3 - grade.high_thirds) + 93 * grade.high_thirds
 }
 
 // One value for each grade, at the grade's position.
 pub type PerGrade<T> = [T; 4]
+
+pub fn Grade.is_blend(self) -> Bool { 0 < @high_thirds < 3 }
+
+// In millilitres. The most is what the largest authorization buys at the lowest price.
+pub type Volume = Int where 0 <= it <= 10_000_000_000
+
+// Some of each fuel.
+pub data Mix { low: Volume = 0, high: Volume = 0 }
+
+pub fn Mix.volume(self) -> Int { @low + @high }
+
+// In kilopascals.
+pub type Pressure = Int where 0 <= it <= 400
+
+// The pressure in each fuel's pipe.
+pub data Pressures { low: Pressure, high: Pressure }

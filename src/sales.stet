@@ -1,0 +1,79 @@
+// One customer's fuel, and what it costs. Other modules can't write a sale's fields.
+import server/store
+import ./fuels { Grade, Mix, Volume }
+import ./money { Limit, Price }
+
+// How far a blend's high-octane fuel may be from its exact share, in millilitres.
+const tolerance = 25
+
+pub type Sale {
+  pub readonly grade: Grade,
+  pub readonly price: Price,
+  pub readonly limit: Limit,
+  pub readonly fuel: Mix = Mix {},
+}
+  claim @fuel.volume() <= money.volume_for(@limit, @price)
+  claim is_within_tolerance(@grade, @fuel)
+
+pub Sale is store.Row
+
+pub fn Sale.new(grade: Grade, price: Price, limit: Limit) -> Sale { Sale { grade, price, limit } }
+
+pub fn Sale.volume(self) -> Int { @fuel.volume() }
+
+// What the customer owes, in cents.
+pub fn Sale.amount(self) -> Int {
+  // **The limit.** No sale costs more than was authorized, and one that's full costs exactly that.
+  claim 0 <= result <= @limit
+  claim if @room() == 0 { result == @limit }
+
+  // It's within half a cent of what the fuel is worth.
+  claim (result * 10_000 - (@fuel.low + @fuel.high) * @price).abs() <= 5_000
+
+  money.charge(@volume(), @price)
+}
+
+// How much more fuel the authorization pays for.
+pub fn Sale.room(self) -> Volume { money.volume_for(@limit, @price) - @volume() }
+
+// Adds fuel to the sale. Returns false, and adds none, if that would take it out of tolerance.
+pub fn Sale.add(edit self, mix: Mix) -> Bool {
+  proved require mix.volume() <= @room()
+
+  claim @grade == old @grade and @price == old @price and @limit == old @limit
+  claim if result {
+    @fuel.low == old @fuel.low + mix.low and @fuel.high == old @fuel.high + mix.high
+  } else {
+    @fuel == old @fuel
+  }
+
+  // It's refused only if it has to be.
+  spec low = old @fuel.low + mix.low
+  spec high = old @fuel.high + mix.high
+
+  claim result == match @grade {
+    :regular => high == 0
+    :midgrade => (2 * high - low).abs() <= 75
+    :plus => (high - 2 * low).abs() <= 75
+    :premium => low == 0
+  }
+
+  fuel = Mix { low: @fuel.low + mix.low, high: @fuel.high + mix.high }
+  if not is_within_tolerance(@grade, fuel) { return false }
+  @fuel = fuel
+  true
+}
+
+// A grade that isn't a blend may have none of the other fuel.
+fn is_within_tolerance(grade: Grade, fuel: Mix) -> Bool {
+  error_in_thirds = 3 * fuel.high - grade.high_thirds * fuel.volume()
+  error_in_thirds.abs() <= if grade.is_blend() { 3 * tolerance } else { 0 }
+}
+
+// **The harm.** Once a customer has two litres, their octane is within 0.075 of the one they chose.
+pub proof fn octane_is_as_sold(sale: Sale) {
+  spec octane_times_volume = 87 * sale.fuel.low + 93 * sale.fuel.high
+  spec error = (octane_times_volume - sale.grade.octane * sale.volume()).abs()
+
+  claim if sale.volume() >= 2_000 { 1_000 * error <= 75 * sale.volume() }
+}
