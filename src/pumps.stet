@@ -1,18 +1,231 @@
-// One dispenser. Other modules can't write its fields.
+// One dispenser, from an authorization to the collection of its sale. Other modules can't write its
+// fields, so the claims on Pump cover everything that can happen to it.
 import server/store
-import ./fuels { Grade, PerGrade }
-import ./money { Price }
+import ./blender { Notch, Valves }
+import ./fuels { Grade, Mix, PerGrade, Pressures }
+import ./money { Limit, Price }
+import ./refusal { Refusal }
+import ./sales { Sale }
 
-pub type Pump { prices: PerGrade<Price> = [1599, 1699, 1799, 1899] }
+// Why a sale ended.
+pub type Ending =
+  | limit   // It reached the authorized amount.
+  | hangup  // The customer hung up the nozzle.
+  | stop    // The register stopped it.
+  | blend   // Its blend couldn't be held within tolerance.
+  | supply  // A tank that it needs ran dry.
+  | power   // The server restarted.
+
+pub type Phase = idle | authorized(Limit) | fueling(Sale) | finished(Sale, Ending)
+
+// A nozzle is spent from the end of its sale until it's hung up, so that the next customer's
+// authorization can't run into this one's car.
+pub type Nozzle = hung | lifted(grade: Grade, trigger: Notch?) | spent
+
+// All the sales of one grade that a pump has ever finished.
+pub data Total { sales: Int = 0, volume: Int = 0, amount: Int = 0 }
+
+pub type Pump {
+  pub readonly phase: Phase = :idle,
+  pub readonly nozzle: Nozzle = :hung,
+  prices: PerGrade<Price> = [1599, 1699, 1799, 1899],
+  totals: PerGrade<Total> = [Total {}; 4],
+  locked: PerGrade<Bool> = [false; 4],  // the blends that it has failed to hold
+}
+  claim if @phase is :fueling(sale) { @nozzle is :lifted(grade, _) and grade == sale.grade }
+  claim every method { keeps_terms(old self, self) }
+  claim every method { totals_follow_sales(old self, self) }
+  claim every method except [collect] {
+    if old @phase is :finished(_, _) { @phase == old @phase }
+  }
 
 pub Pump is store.Row
 
-pub fn Pump.new() -> Pump { Pump {} }
+// **The terms.** A sale begins only under an authorization, with that limit and the price that's
+// posted then. It keeps both, and never loses fuel or disappears before it's finished.
+spec fn keeps_terms(before: Pump, after: Pump) -> Bool {
+  match (before.phase, after.phase) {
+    (:idle, :fueling(_) | :finished(_, _)) => false
+    (:authorized(limit), :authorized(later)) => later == limit
+    (:authorized(limit), :fueling(sale) | :finished(sale, _)) =>
+      sale.limit == limit and sale.price == before.prices[Int(sale.grade)]
+    (:fueling(earlier), :fueling(sale) | :finished(sale, _)) => sale.limit == earlier.limit
+      and sale.price == earlier.price
+      and sale.grade == earlier.grade
+      and sale.fuel.low >= earlier.fuel.low
+      and sale.fuel.high >= earlier.fuel.high
+    (:fueling(_), _) => false
+    else => true
+  }
+}
+
+// **The totals.** A sale is added to its grade's total as it finishes, and nothing else moves one.
+spec fn totals_follow_sales(before: Pump, after: Pump) -> Bool {
+  every grade: Grade {
+    (was, now) = (before.totals[Int(grade)], after.totals[Int(grade)])
+    if before.phase is not :finished(_, _)
+        and after.phase is :finished(sale, _)
+        and sale.grade == grade {
+      now.sales == was.sales + 1
+        and now.volume == was.volume + sale.volume()
+        and now.amount == was.amount + sale.amount()
+    } else {
+      now == was
+    }
+  }
+}
+
+pub fn Pump.new() -> Pump {
+  claim every grade: Grade {
+    result.total(grade) == Total { sales: 0, volume: 0, amount: 0 }
+  }
+
+  Pump {}
+}
 
 pub fn Pump.price(self, grade: Grade) -> Price { @prices[Int(grade)] }
+pub fn Pump.total(self, grade: Grade) -> Total { @totals[Int(grade)] }
+pub fn Pump.is_locked(self, grade: Grade) -> Bool { @locked[Int(grade)] }
+
+// Sales are numbered from 1, so this is also the number of the one that finished last.
+pub fn Pump.finished_sales(self) -> Int { @totals.sum(total => total.sales) }
+
+// ## The register
 
 pub fn Pump.set_price(edit self, grade: Grade, price: Price) {
   claim @price(grade) == price
 
   @prices[Int(grade)] = price
+}
+
+pub fn Pump.authorize(edit self, limit: Limit) {
+  claim succeeds == (old @phase is :idle)
+  claim if succeeds { @phase == :authorized(limit) }
+
+  if @phase is not :idle { fail Refusal.busy }
+  @phase = :authorized(limit)
+}
+
+// Withdraws an unused authorization, or ends a running sale.
+pub fn Pump.stop(edit self) {
+  claim @phase is :idle | :finished(_, _)
+
+  if @phase is :authorized(_) { @phase = :idle } else { @end_sale(:stop) }
+}
+
+// Frees the pump for the next customer. The register names the sale, so that a repeated request
+// can't take a later one.
+pub fn Pump.collect(edit self, number: Int) {
+  claim succeeds == (old @phase is :finished(_, _) and number == old @finished_sales())
+  claim @phase == if succeeds { :idle } else { old @phase }
+
+  if @phase is :finished(_, _) and number == @finished_sales() {
+    @phase = :idle
+  } else if 1 <= number <= @finished_sales() {
+    fail Refusal.collected
+  } else {
+    fail Refusal.nosale
+  }
+}
+
+pub fn Pump.unlock_blends(edit self) { @locked = [false; 4] }
+
+// ## The customer
+
+pub fn Pump.lift(edit self, grade: Grade) {
+  if @nozzle is not :hung { fail Refusal.lifted }
+  @nozzle = :lifted(grade, none)
+}
+
+// With none, the trigger is released.
+pub fn Pump.set_trigger(edit self, notch: Notch?) {
+  match @nozzle {
+    :hung => fail Refusal.hung
+    :lifted(grade, _) => @nozzle = :lifted(grade, notch)
+    :spent => {}
+  }
+}
+
+// An authorization that hasn't been used stays, so the customer can choose another grade.
+pub fn Pump.hang_up(edit self) {
+  if @nozzle is :hung { fail Refusal.hung }
+  @end_sale(:hangup)
+  @nozzle = :hung
+}
+
+// ## Fuel
+
+// Returns the sale that fuel would go to now, which is a new one if none has flowed yet.
+fn Pump.demand(self) -> (Sale, Notch)? {
+  :lifted(grade, some(notch)) = @nozzle else return none
+  if @is_locked(grade) { return none }
+  match @phase {
+    :authorized(limit) => (Sale(grade, @price(grade), limit), notch)
+    :fueling(sale) => (sale, notch)
+    :idle | :finished(_, _) => none
+  }
+}
+
+pub fn Pump.valves(self, last_read: Pressures) -> Valves {
+  (sale, notch) = @demand() else return Valves {}
+  blender.valves(sale, notch, last_read)
+}
+
+// Runs one tick, and returns what it drew from the tanks, which hold `stock`.
+pub fn Pump.dispense(edit self, last_read: Pressures, actual: Pressures, stock: Mix) -> Mix {
+  claim result.low <= stock.low and result.high <= stock.high
+
+  // The sale gains just what was drawn.
+  claim if old @phase is not :finished(_, _) {
+    metered(@phase).low == metered(old @phase).low + result.low
+      and metered(@phase).high == metered(old @phase).high + result.high
+  } else {
+    result == Mix {}
+  }
+
+  // The price isn't fixed until fuel flows, and a sale that has reached its limit is over.
+  claim if @phase is :fueling(sale) and old @phase is :authorized(_) { sale.volume() > 0 }
+  claim if @phase is :fueling(sale) and result.volume() > 0 { sale.room() > 0 }
+  claim if @phase is :finished(sale, :limit) and @phase != old @phase {
+    sale.amount() == sale.limit
+  }
+
+  // **Failed blends.** It locks the blend that it had to stop, and no other grade.
+  claim every grade: Grade {
+    has_failed = @phase != old @phase and @phase is :finished(sale, :blend) and sale.grade == grade
+    @is_locked(grade) == (old @is_locked(grade) or has_failed)
+      and (grade.is_blend() or not has_failed)
+  }
+
+  (current, notch) = @demand() else return Mix {}
+  passed = blender.flow(current, notch, last_read, actual)
+  drawn = Mix { low: min(passed.low, stock.low), high: min(passed.high, stock.high) }
+  if drawn.volume() == 0 { return drawn }
+
+  var sale = current
+  is_in_tolerance = sale.add(drawn)
+  @phase = :fueling(sale)
+  if not is_in_tolerance {
+    @locked[Int(sale.grade)] = true
+    @end_sale(:blend)
+    return Mix {}
+  }
+
+  if sale.room() == 0 { @end_sale(:limit) }
+  drawn
+}
+
+spec fn metered(phase: Phase) -> Mix {
+  if phase is :fueling(sale) | :finished(sale, _) { sale.fuel } else { Mix {} }
+}
+
+// Ends the running sale, if there is one.
+pub fn Pump.end_sale(edit self, ending: Ending) {
+  :fueling(sale) = @phase else return
+  edit total = @totals[Int(sale.grade)]
+  total.sales += 1
+  total.volume += sale.volume()
+  total.amount += sale.amount()
+  @phase = :finished(sale, ending)
+  @nozzle = :spent
 }

@@ -1,0 +1,103 @@
+const full_pressure = Pressures { low: 300, high: 300 }
+const no_high_pressure = Pressures { low: 300, high: 0 }
+const plenty = Mix { low: 1_000_000, high: 1_000_000 }
+
+fn Pump.run(edit self, ticks: Int, pressures: Pressures = full_pressure) {
+  for _ in 0..ticks { _ = @dispense(pressures, pressures, plenty) }
+}
+
+fn Pump.start(edit self, grade: Grade, limit: Limit) {
+  @authorize(limit)
+  @lift(grade)
+  @set_trigger(3)
+}
+
+fn Pump.sale(self) -> Sale {
+  :fueling(sale) | :finished(sale, _) = @phase else panic("there's no sale")
+  sale
+}
+
+test "fuel needs an authorization, a nozzle and a trigger" {
+  var pump = Pump()
+  pump.lift(:regular)
+  pump.set_trigger(3)
+  pump.run(5)
+  expect pump.phase is :idle
+
+  pump.set_trigger(none)
+  pump.authorize(2000)
+  pump.run(5)
+  expect pump.phase is :authorized(2000)
+
+  pump.set_trigger(3)
+  pump.run(5)
+  expect pump.sale().volume() == 330
+}
+
+test "a new price applies until fuel flows, and then waits for the next sale" {
+  var pump = Pump()
+  pump.start(:regular, 2000)
+  pump.run(5, Pressures { low: 0, high: 0 })
+  pump.set_price(:regular, 2000)
+  pump.run(1)
+  pump.set_price(:regular, 1000)
+  pump.run(300)
+  expect pump.phase is :finished(_, :limit)
+  expect pump.total(:regular) == Total { sales: 1, volume: 10_000, amount: 2000 }
+}
+
+test "a sale is held until it's collected by its number, once" {
+  var pump = Pump()
+  pump.start(:plus, 2000)
+  pump.run(10)
+  expect pump.collect(1) fails :nosale
+  pump.hang_up()
+  expect pump.phase is :finished(_, :hangup)
+  expect pump.authorize(500) fails :busy
+  expect pump.collect(each(0, 2)) fails :nosale
+  pump.collect(1)
+  expect pump.collect(1) fails :collected
+
+  pump.start(:regular, 1)
+  pump.run(10)
+  expect pump.collect(1) fails :collected
+  pump.collect(2)
+}
+
+test "the next authorization doesn't run into a nozzle that's still up" {
+  var pump = Pump()
+  pump.start(:regular, 100)
+  pump.run(100)
+  pump.collect(1)
+  pump.authorize(500)
+  pump.set_trigger(3)
+  pump.run(10)
+  expect pump.phase is :authorized(500)
+}
+
+test "an unused authorization outlasts a hang-up, and a stop withdraws it without a sale" {
+  var pump = Pump()
+  pump.start(:regular, 100)
+  pump.hang_up()
+  expect pump.phase is :authorized(100)
+  pump.stop()
+  expect pump.phase is :idle and pump.finished_sales() == 0
+}
+
+test "a blend that loses a fuel is stopped and locked, until it's unlocked" {
+  var pump = Pump()
+  pump.start(:midgrade, 5000)
+  pump.run(100)
+  pump.run(50, no_high_pressure)
+  expect pump.phase is :finished(_, :blend)
+  expect Grade.all.filter(grade => pump.is_locked(grade)) == [:midgrade]
+
+  pump.collect(1)
+  pump.hang_up()
+  pump.start(:midgrade, 5000)
+  pump.run(5)
+  expect pump.phase is :authorized(_)
+  pump.unlock_blends()
+  pump.run(5)
+  expect pump.phase is :fueling(_)
+}
