@@ -1,9 +1,74 @@
-// The whole forecourt, as one plain value.
+// The whole forecourt as one plain value, and what happens to it as time passes.
+import ./fuels { Fuel, Grade, Mix, Pressures }
+import ./pipes { Pipe }
 import ./pumps { Pump }
 
 pub const pump_count = 32
 pub type Address = Int where 1 <= it <= pump_count
 
-pub data Forecourt { pumps: [Pump; pump_count] = [Pump(); pump_count] }
+pub data Supply { low: Pipe = Pipe(), high: Pipe = Pipe() }
+
+pub data Forecourt { pumps: [Pump; pump_count] = [Pump(); pump_count], supply: Supply = Supply {} }
 
 pub fn Forecourt.pump(self, address: Address) -> edit Pump { @pumps[address - 1] }
+
+pub fn Supply.pipe(self, fuel: Fuel) -> edit Pipe {
+  match fuel {
+    :low => @low
+    :high => @high
+  }
+}
+
+// Why a grade is off sale at a pump.
+pub type Obstacle =
+  | empty  // A tank that it needs is empty.
+  | blend  // This pump failed to hold its blend.
+
+// Returns none if the pump is selling that grade.
+pub fn Supply.obstacle(self, pump: Pump, grade: Grade) -> Obstacle? {
+  // **Unaffected grades.** A grade is off sale only for trouble with its own blend or its own
+  // fuels.
+  spec has_low = @low.stock > 0
+  spec has_high = @high.stock > 0
+  spec has_its_fuels = match grade {
+    :regular => has_low
+    :midgrade | :plus => has_low and has_high
+    :premium => has_high
+  }
+
+  claim (result is none) == (has_its_fuels and not pump.is_locked(grade))
+
+  if Fuel.all.any(fuel => grade.needs(fuel) and @pipe(fuel).stock == 0) { return :empty }
+  if pump.is_locked(grade) { :blend } else { none }
+}
+
+// Returns whether a customer has chosen a grade that's on sale.
+fn Supply.can_serve(self, pump: Pump) -> Bool {
+  pump.nozzle is :lifted(grade, _) and @obstacle(pump, grade) is none
+}
+
+fn Supply.pressures(self) -> Pressures { Pressures { low: @low.pressure, high: @high.pressure } }
+
+// Lets 100 ms pass. Each pump sets its valves by the pressures that it last read, all of those
+// valves together decide the new pressures, and the fuel flows at those.
+pub fn Forecourt.tick(edit self) {
+  last_read = @supply.pressures()
+  var low_opening: Size = 0, high_opening: Size = 0
+  for pump in @pumps {
+    if not @supply.can_serve(pump) { continue }
+    valves = pump.valves(last_read)
+    low_opening += valves.low
+    high_opening += valves.high
+  }
+
+  @supply.low.settle(low_opening)
+  @supply.high.settle(high_opening)
+  for edit pump in @pumps { @supply.serve(edit pump, last_read) }
+}
+
+fn Supply.serve(edit self, edit pump: Pump, last_read: Pressures) {
+  if not @can_serve(pump) { return pump.end_sale(:supply) }
+  drawn = pump.dispense(last_read, @pressures(), Mix { low: @low.stock, high: @high.stock })
+  @low.draw(drawn.low)
+  @high.draw(drawn.high)
+}

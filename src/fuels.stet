@@ -1,5 +1,7 @@
 // The two base fuels, which are 87 and 93 octane, and the grades that are made of them.
 
+pub type Fuel = low | high
+
 // `high_thirds` is how much of the grade is the high-octane fuel.
 pub table Grade | octane: Int | high_thirds: Int {
   regular       | 87          | 0
@@ -17,6 +19,13 @@ claim every grade: Grade {
 pub type PerGrade<T> = [T; 4]
 
 pub fn Grade.is_blend(self) -> Bool { 0 < @high_thirds < 3 }
+
+pub fn Grade.needs(self, fuel: Fuel) -> Bool {
+  match fuel {
+    :low => @high_thirds < 3
+    :high => @high_thirds > 0
+  }
+}
 
 // In millilitres. The most is what the largest authorization buys at the lowest price.
 pub type Volume = Int where 0 <= it <= 10_000_000_000
