@@ -113,19 +113,23 @@ pub fn Pump.stop(edit self) {
   if @phase is :authorized(_) { @phase = :idle } else { @end_sale(:stop) }
 }
 
-// Frees the pump for the next customer. The register names the sale, so that a repeated request
-// can't take a later one.
-pub fn Pump.collect(edit self, number: Int) {
+// Hands over the finished sale, and frees the pump for the next customer. The register names the
+// sale, so that a repeated request can't take a later one.
+pub fn Pump.collect(edit self, number: Int) -> (Sale, Ending) {
   claim succeeds == (old @phase is :finished(_, _) and number == old @finished_sales())
-  claim @phase == if succeeds { :idle } else { old @phase }
-
-  if @phase is :finished(_, _) and number == @finished_sales() {
-    @phase = :idle
-  } else if 1 <= number <= @finished_sales() {
-    fail Refusal.collected
+  claim if succeeds {
+    old @phase == :finished(result.0, result.1) and @phase is :idle
   } else {
-    fail Refusal.nosale
+    @phase == old @phase
   }
+
+  if @phase is :finished(sale, ending) and number == @finished_sales() {
+    @phase = :idle
+    return (sale, ending)
+  }
+
+  if 1 <= number <= @finished_sales() { fail Refusal.collected }
+  fail Refusal.nosale
 }
 
 pub fn Pump.unlock_blends(edit self) { @locked = [false; 4] }

@@ -55,20 +55,20 @@ test "a sale is held until it's collected by its number, once" {
   expect pump.phase is :finished(_, :hangup)
   expect pump.authorize(500) fails :busy
   expect pump.collect(each(0, 2)) fails :nosale
-  pump.collect(1)
+  _ = pump.collect(1)
   expect pump.collect(1) fails :collected
 
   pump.start(:regular, 1)
   pump.run(10)
   expect pump.collect(1) fails :collected
-  pump.collect(2)
+  _ = pump.collect(2)
 }
 
 test "the next authorization doesn't run into a nozzle that's still up" {
   var pump = Pump()
   pump.start(:regular, 100)
   pump.run(100)
-  pump.collect(1)
+  _ = pump.collect(1)
   pump.authorize(500)
   pump.set_trigger(3)
   pump.run(10)
@@ -92,7 +92,7 @@ test "a blend that loses a fuel is stopped and locked, until it's unlocked" {
   expect pump.phase is :finished(_, :blend)
   expect Grade.all.filter(grade => pump.is_locked(grade)) == [:midgrade]
 
-  pump.collect(1)
+  _ = pump.collect(1)
   pump.hang_up()
   pump.start(:midgrade, 5000)
   pump.run(5)

@@ -1,18 +1,39 @@
 // The register's commands. README.md lists them.
 import ./forecourts { Forecourt }
 import ./fuels { Grade }
-import ./money { Price }
+import ./money { Limit, Price }
+import ./pumps { Pump }
 import ./refusal { Refusal }
+import ./sales { Sale }
 import ./wire { Request }
 
 // Answers a request that only reads, or returns none if it isn't one. An answer is what follows
 // "OK" in the reply.
 pub fn query(forecourt: Forecourt, request: Request) -> Text? {
   match request.command {
+    "POLL" => {
+      request.no_arguments()
+      status(forecourt.pump(request.pump()))
+    }
     "PRICES" => {
       request.no_arguments()
       pump = forecourt.pump(request.pump())
       for_each_grade(grade => "{pump.price(grade)}")
+    }
+    "GRADES" => {
+      request.no_arguments()
+      pump = forecourt.pump(request.pump())
+      for_each_grade(grade => forecourt.supply.obstacle(pump, grade)?.name else "ok")
+    }
+    "TOTALS" => {
+      grade = wire.grade(request.one_argument())
+      total = forecourt.pump(request.pump()).total(grade)
+      "sales={total.sales} volume={total.volume} amount={total.amount}"
+    }
+    "TANK" => {
+      pipe = forecourt.supply.pipe(wire.fuel(request.one_argument()))
+      request.no_pump()
+      "stock={pipe.stock} pressure={pipe.pressure}"
     }
     else => none
   }
@@ -21,22 +42,62 @@ pub fn query(forecourt: Forecourt, request: Request) -> Text? {
 // Carries out any other request, and returns its answer.
 pub fn run(edit forecourt: Forecourt, request: Request) -> Text {
   match request.command {
+    "AUTH" => {
+      limit = Limit.of(wire.number(request.one_argument())) else fail Refusal.args
+      forecourt.pump(request.pump()).authorize(limit)
+    }
+    "COLLECT" => {
+      number = wire.number(request.one_argument())
+      edit pump = forecourt.pump(request.pump())
+      (sale, ending) = pump.collect(number)
+      return "{describe(number, sale)} end={ending.name}"
+    }
     "PRICE" => {
       (octane, digits) = request.two_arguments()
       grade = wire.grade(octane)
       price = Price.of(wire.number(digits)) else fail Refusal.args
-      if request.address == wire.everyone {
-        for edit pump in forecourt.pumps { pump.set_price(grade, price) }
-      } else {
-        forecourt.pump(request.pump()).set_price(grade, price)
-      }
-
-      ""
+      edit_addressed(edit forecourt, request, pump => pump.set_price(grade, price))
+    }
+    "STOP" => {
+      request.no_arguments()
+      edit_addressed(edit forecourt, request, pump => pump.stop())
+    }
+    "RESET" => {
+      request.no_arguments()
+      edit_addressed(edit forecourt, request, pump => pump.unlock_blends())
     }
     else => fail Refusal.unknown
   }
+
+  ""
 }
 
-fn for_each_grade(describe: fn(Grade) -> Text) -> Text {
-  Grade.all.map(grade => "{grade.octane}={describe(grade)}").join(" ")
+fn edit_addressed(edit forecourt: Forecourt, request: Request, make_edit: fn(edit Pump)) {
+  if request.address == wire.everyone {
+    for edit pump in forecourt.pumps { make_edit(edit pump) }
+  } else {
+    make_edit(edit forecourt.pump(request.pump()))
+  }
+}
+
+fn status(pump: Pump) -> Text {
+  nozzle = if pump.nozzle is :hung { "nozzle=down" } else { "nozzle=up" }
+  choice: Text = if pump.nozzle is :lifted(grade, _) { " grade={grade.octane}" } else { "" }
+  match pump.phase {
+    :idle if pump.nozzle is :lifted(_, _) => "calling {nozzle}{choice}"
+    :idle => "idle {nozzle}"
+    :authorized(limit) => "authorized {nozzle}{choice} limit={limit}"
+    :fueling(sale) => "fueling {nozzle} {describe(pump.finished_sales() + 1, sale)}"
+    :finished(sale, ending) =>
+      "finished {nozzle} {describe(pump.finished_sales(), sale)} end={ending.name}"
+  }
+}
+
+fn describe(number: Int, sale: Sale) -> Text {
+  terms = "sale={number} grade={sale.grade.octane} price={sale.price} limit={sale.limit}"
+  "{terms} volume={sale.volume()} amount={sale.amount()} low={sale.fuel.low} high={sale.fuel.high}"
+}
+
+fn for_each_grade(value: fn(Grade) -> Text) -> Text {
+  Grade.all.map(grade => "{grade.octane}={value(grade)}").join(" ")
 }

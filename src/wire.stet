@@ -1,6 +1,6 @@
 // The parts of a request, which is a line of words: an address, a command and its arguments.
 import ./forecourts { Address }
-import ./fuels { Grade }
+import ./fuels { Fuel, Grade }
 import ./refusal { Refusal }
 
 // The address of the whole forecourt.
@@ -21,8 +21,18 @@ pub fn Request.pump(self) -> Address {
   Address.of(number) else fail Refusal.address
 }
 
+// For a command that's about the whole forecourt.
+pub fn Request.no_pump(self) {
+  if @address != everyone { fail Refusal.address }
+}
+
 pub fn Request.no_arguments(self) {
   if not @arguments.is_empty() { fail Refusal.args }
+}
+
+pub fn Request.one_argument(self) -> Str {
+  [only] = @arguments[..] else fail Refusal.args
+  only
 }
 
 pub fn Request.two_arguments(self) -> (Str, Str) {
@@ -36,3 +46,5 @@ pub fn grade(word: Str) -> Grade {
   octane = number(word)
   Grade.all.first_where(each => each.octane == octane) else fail Refusal.args
 }
+
+pub fn fuel(word: Str) -> Fuel { Fuel.from_name(word) else fail Refusal.args }

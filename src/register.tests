@@ -1,0 +1,103 @@
+// Returns the answer, or "ERR" and the reason.
+fn Forecourt.ask(edit self, line: Str) -> Text {
+  {
+    request = wire.split(line)
+    query(self, request) else run(edit self, request)
+  } catch e {
+    "ERR {e.name}"
+  }
+}
+
+fn Forecourt.wait(edit self, ticks: Int) {
+  for _ in 0..ticks { @tick() }
+}
+
+fn Forecourt.serve_customer(edit self, address: forecourts.Address, grade: Grade, ticks: Int) {
+  @pump(address).lift(grade)
+  @pump(address).set_trigger(3)
+  @wait(ticks)
+}
+
+test "a poll follows a sale from the call to the collection" {
+  var forecourt = Forecourt {}
+  expect forecourt.ask("3 POLL") == "idle nozzle=down"
+  forecourt.serve_customer(3, :midgrade, 5)
+  expect forecourt.ask("3 POLL") == "calling nozzle=up grade=89"
+  expect forecourt.ask("3 AUTH 2000") == ""
+  expect forecourt.ask("3 POLL") == "authorized nozzle=up grade=89 limit=2000"
+
+  forecourt.wait(1)
+  terms = "sale=1 grade=89 price=1699 limit=2000"
+  expect forecourt.ask("3 POLL") == "fueling nozzle=up {terms} volume=63 amount=11 low=42 high=21"
+  expect forecourt.ask("3 TOTALS 89") == "sales=0 volume=0 amount=0"
+
+  forecourt.wait(300)
+  sale = "{terms} volume=11772 amount=2000 low=7848 high=3924 end=limit"
+  expect forecourt.ask("3 POLL") == "finished nozzle=up {sale}"
+  expect forecourt.ask("3 TOTALS 89") == "sales=1 volume=11772 amount=2000"
+  expect forecourt.ask("3 COLLECT 1") == sale
+  expect forecourt.ask("3 POLL") == "idle nozzle=up"
+  expect forecourt.ask("* TANK low") == "stock=19992152 pressure=300"
+  expect forecourt.ask("* TANK high") == "stock=19996076 pressure=300"
+}
+
+test "a stop is for one pump, or for all of them" {
+  var forecourt = Forecourt {}
+  for address in 1..=3 { expect forecourt.ask("{address} AUTH 2000") == "" }
+  forecourt.serve_customer(1, :regular, 5)
+  forecourt.serve_customer(2, :regular, 5)
+
+  expect forecourt.ask("1 STOP") == ""
+  expect forecourt.ask("1 POLL").ends_with("end=stop")
+  expect forecourt.ask("2 POLL").starts_with("fueling")
+  expect forecourt.ask("3 POLL") == "authorized nozzle=down limit=2000"
+
+  expect forecourt.ask("* STOP") == ""
+  expect forecourt.ask("2 POLL").ends_with("end=stop")
+  expect forecourt.ask("3 POLL") == "idle nozzle=down"
+}
+
+test "the register sees why a grade is off sale, and can reset a failed blend" {
+  var forecourt = Forecourt {}
+  forecourt.supply.low.set_head(0)
+  expect forecourt.ask("1 AUTH 2000") == ""
+  forecourt.serve_customer(1, :plus, 100)
+  expect forecourt.ask("1 POLL").ends_with("end=blend")
+  expect forecourt.ask("1 GRADES") == "87=ok 89=ok 91=blend 93=ok"
+  expect forecourt.ask("1 RESET") == ""
+  expect forecourt.ask("1 GRADES") == "87=ok 89=ok 91=ok 93=ok"
+
+  forecourt.supply.low.set_stock(0)
+  expect forecourt.ask("1 GRADES") == "87=empty 89=empty 91=empty 93=ok"
+}
+
+test "a refused request is told why, and changes nothing" {
+  var forecourt = Forecourt {}
+  expect forecourt.ask("2 AUTH 999999") == ""
+  before = forecourt
+  for (line, reason) in [
+    ("1 LIFT 87", "unknown"),
+    ("1 poll", "unknown"),
+    ("0 POLL", "address"),
+    ("33 POLL", "address"),
+    ("99999999999999999999 POLL", "address"),
+    ("* POLL", "address"),
+    ("* AUTH 100", "address"),
+    ("1 TANK low", "address"),
+    ("1 POLL now", "args"),
+    ("1 AUTH", "args"),
+    ("1 AUTH 0", "args"),
+    ("1 AUTH -5", "args"),
+    ("1 AUTH 20.00", "args"),
+    ("1 AUTH 1000000", "args"),
+    ("1 AUTH 99999999999999999999", "args"),
+    ("* PRICE 88 1500", "args"),
+    ("* PRICE 87 10000", "args"),
+    ("* TANK diesel", "args"),
+    ("2 AUTH 100", "busy"),
+    ("2 COLLECT 1", "nosale"),
+  ] {
+    expect forecourt.ask(line) == "ERR {reason}"
+    expect forecourt == before
+  }
+}
