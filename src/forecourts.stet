@@ -3,6 +3,8 @@ import ./fuels { Fuel, Grade, Mix, Pressures }
 import ./pipes { Pipe }
 import ./pumps { Pump }
 
+pub const tick_length = 100ms
+
 pub const pump_count = 32
 pub type Address = Int where 1 <= it <= pump_count
 
@@ -49,9 +51,13 @@ fn Supply.can_serve(self, pump: Pump) -> Bool {
 
 fn Supply.pressures(self) -> Pressures { Pressures { low: @low.pressure, high: @high.pressure } }
 
-// Lets 100 ms pass. Each pump sets its valves by the pressures that it last read, all of those
-// valves together decide the new pressures, and the fuel flows at those.
-pub fn Forecourt.tick(edit self) {
+pub fn Forecourt.advance(edit self, ticks: Int) {
+  for _ in 0..ticks { @tick() }
+}
+
+// Each pump sets its valves by the pressures that it last read, all of those valves together
+// decide the new pressures, and the fuel flows at those.
+fn Forecourt.tick(edit self) {
   last_read = @supply.pressures()
   var low_opening: Size = 0, high_opening: Size = 0
   for pump in @pumps {

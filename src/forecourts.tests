@@ -1,10 +1,6 @@
 import ./money { Limit }
 import ./sales { Sale }
 
-fn Forecourt.run(edit self, ticks: Int) {
-  for _ in 0..ticks { @tick() }
-}
-
 fn Forecourt.start(edit self, address: Address, grade: Grade, limit: Limit = 999_999) {
   edit pump = @pump(address)
   pump.authorize(limit)
@@ -31,18 +27,18 @@ fn richness(sale: Sale) -> Int {
 test "other customers draw down the pressure, and a blend dips, recovers and runs slower" {
   var forecourt = Forecourt {}
   forecourt.start(1, :plus)
-  forecourt.run(50)
+  forecourt.advance(50)
   for address in 2..=pump_count { forecourt.start(address, :premium) }
 
-  forecourt.run(1)
+  forecourt.advance(1)
   expect richness(forecourt.sale(1)) < -5
 
-  forecourt.run(50)
+  forecourt.advance(50)
   expect forecourt.supply.high.pressure < 80 and forecourt.supply.low.pressure > 280
   expect richness(forecourt.sale(1)).abs() <= 1
 
   before = forecourt.sale(1).volume()
-  forecourt.run(10)
+  forecourt.advance(10)
   expect 300 <= forecourt.sale(1).volume() - before <= 400
 }
 
@@ -52,11 +48,11 @@ test "a full forecourt with healthy pipes never loses a blend" (
 ) {
   var forecourt = Forecourt {}
   for index, grade in grades {
-    if index == first_wave { forecourt.run(10) }
+    if index == first_wave { forecourt.advance(10) }
     forecourt.start(index + 1, grade, 300 + 10 * index)
   }
 
-  forecourt.run(250)
+  forecourt.advance(250)
   expect forecourt.pumps.all(
     pump => pump.phase is :finished(sale, :limit) and richness(sale).abs() <= 1
   )
@@ -67,11 +63,11 @@ test "a weak pipe holds a blend for one customer, and loses it when others draw 
   forecourt.supply.high.set_head(8)
   forecourt.start(1, :midgrade)
   forecourt.start(2, :regular)
-  forecourt.run(600)
+  forecourt.advance(600)
   expect forecourt.pump(1).phase is :fueling(_)
 
   for address in 3..=pump_count { forecourt.start(address, :premium) }
-  forecourt.run(60)
+  forecourt.advance(60)
   expect forecourt.pump(1).phase is :finished(_, :blend)
   expect forecourt.pump(2).phase is :fueling(_)
   expect forecourt.grades_on_sale(1) == [87, 91, 93]
@@ -83,7 +79,7 @@ test "a tank that runs dry ends the sales that need it, and no others" {
   forecourt.supply.high.set_stock(1000)
   for index, grade in Grade.all { forecourt.start(index + 1, grade) }
 
-  forecourt.run(20)
+  forecourt.advance(20)
   expect forecourt.pump(1).phase is :fueling(_)
   for address in 2..=4 {
     expect forecourt.pump(address).phase is :finished(_, :supply)
@@ -94,9 +90,9 @@ test "a tank that runs dry ends the sales that need it, and no others" {
 
   // A customer who chooses such a grade gets nothing until the tanker has been.
   forecourt.start(5, :midgrade)
-  forecourt.run(20)
+  forecourt.advance(20)
   expect forecourt.pump(5).phase is :authorized(_)
   forecourt.supply.high.set_stock(1_000_000)
-  forecourt.run(20)
+  forecourt.advance(20)
   expect forecourt.pump(5).phase is :fueling(_)
 }

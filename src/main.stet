@@ -10,16 +10,17 @@ import ./talk
 
 data Options is cli.Cli {
   listen: net.Address,  // where the register connects
+  rig: net.Address,     // where tests connect, to play the customers
   data: cli.File?,      // the folder that holds the forecourt (data by default)
 }
 
-fn serve(address: net.Address) {
+fn serve(client: talk.Client, address: net.Address) {
   has_listened = listener.serve(
     address.host,
     address.port,
     talk.options,
-    port => Console.line("register on {address.line_with_port(port)}"),
-    connection => talk.handle_connection(edit connection),
+    port => Console.line("{client.name} on {address.line_with_port(port)}"),
+    connection => talk.handle_connection(edit connection, client),
     talk.send_goodbye,
   )
   if not has_listened { tasks.quit(1) }
@@ -32,6 +33,8 @@ fn main() {
   options = cli.read<Options>("forecourt")
   folder: Path = options.data?.path() else "data"
   with saved_state.Store = database.open_in(folder) {
-    database.upkeep().run(() => serve(options.listen))
+    database.upkeep().run(() => {
+      _ = tasks.all(() => serve(:register, options.listen), () => serve(:rig, options.rig))
+    })
   }
 }

@@ -1,12 +1,16 @@
 // These tests run the real main on a simulated network, disk and clock.
+import tasks
 import server/scenarios {
-  checkpoint, power_loss, send_sigterm, start, write_bytes, write_bytes_until,
+  checkpoint, connect_to, power_loss, send_sigterm, start, write_bytes, write_bytes_until,
 }
 
 with scenarios
 
 fn with_server(scenario: fn()) {
-  scenarios.run(main, settings: ["--listen", "127.0.0.1:8090"], scenario)
+  scenarios.run(main, settings: ["--listen", "127.0.0.1:8090", "--rig", "127.0.0.1:9000"], () => {
+    connect_to("rig", 9000)
+    scenario()
+  })
 }
 
 // Sends a request on the named connection, which stays open. Returns the reply, which is empty if
@@ -17,6 +21,20 @@ fn send(connection: Str, request: Str) -> Text {
 }
 
 fn register(request: Str) -> Text { send("register", request) }
+fn rig(request: Str) -> Text { send("rig", request) }
+
+fn start_fueling(pump: Int, octane: Int, limit: Int) {
+  expect register("{pump} AUTH {limit}") == "{pump} OK"
+  expect rig("{pump} LIFT {octane}") == "{pump} OK"
+  expect rig("{pump} SQUEEZE 3") == "{pump} OK"
+}
+
+// Returns the number after `name=` in a reply.
+fn field(reply: Str, name: Str) -> Int {
+  word = reply.words().first_where(each => each.starts_with("{name}="))
+    else panic("no {name} in {reply}")
+  word.trim_prefix("{name}=").to_int() else panic("{name} isn't a number")
+}
 
 test "a price is set at one pump or at all of them, and survives a power failure" {
   with_server(() => {
@@ -54,5 +72,78 @@ test "a shutdown doesn't wait for an idle client" {
     send_sigterm()
     expect since.exit_codes() == [0]
     expect checkpoint().at - since.at < 1000
+  })
+}
+
+test "a customer pauses, tops up gently and hangs up" {
+  with_server(() => {
+    start_fueling(1, 87, 5000)
+    expect rig("* ADVANCE 10000") == "* OK"
+    expect rig("1 RELEASE") == "1 OK"
+    paused = field(register("1 POLL"), "volume")
+    expect 6500 <= paused <= 6600
+    expect rig("* ADVANCE 60000") == "* OK"
+    expect field(register("1 POLL"), "volume") == paused
+
+    for request in ["1 SQUEEZE 1", "* ADVANCE 1000", "1 HANG"] {
+      expect rig(request).ends_with(" OK")
+    }
+
+    sale = register("1 COLLECT 1")
+    expect sale.ends_with("end=hangup")
+    expect 210 <= field(sale, "volume") - paused <= 220
+    expect register("1 POLL") == "1 OK idle nozzle=down"
+  })
+}
+
+test "the rig sets a tank's stock and pressure" {
+  with_server(() => {
+    for request in ["* STOCK high 5000", "* PRESSURE high 120", "* ADVANCE 100"] {
+      expect rig(request) == "* OK"
+    }
+
+    expect register("* TANK high") == "* OK stock=5000 pressure=120"
+    expect register("* TANK low") == "* OK stock=20000000 pressure=300"
+  })
+}
+
+test "the rig is told why a request was refused" {
+  with_server(() => {
+    expect rig("2 LIFT 93") == "2 OK"
+    for (request, reply) in [
+      ("1 SQUEEZE 1", "1 ERR hung"),
+      ("1 HANG", "1 ERR hung"),
+      ("2 LIFT 87", "2 ERR lifted"),
+      ("2 SQUEEZE 4", "2 ERR args"),
+      ("* LIFT 87", "* ERR address"),
+      ("1 ADVANCE 100", "1 ERR address"),
+      ("* ADVANCE 150", "* ERR args"),
+      ("* ADVANCE 3600100", "* ERR args"),
+      ("* STOCK low 100000001", "* ERR args"),
+      ("* PRESSURE low 401", "* ERR args"),
+    ] {
+      expect rig(request) == reply
+    }
+  })
+}
+
+test "neither port takes the other's commands" {
+  with_server(() => {
+    expect register("1 LIFT 87") == "? ERR unknown"
+    expect rig("1 AUTH 100") == "? ERR unknown"
+  })
+}
+
+test "when registers race, one authorizes the pump and one collects its sale" {
+  with_server(() => {
+    simulate(only: [], () => {
+      replies = tasks.map_index(3, i => send("register-{i}", "1 AUTH 100"))
+      expect replies.sorted() == ["1 ERR busy", "1 ERR busy", "1 OK"]
+      for request in ["1 LIFT 87", "1 SQUEEZE 3", "* ADVANCE 10000"] { _ = rig(request) }
+
+      sale = "sale=1 grade=87 price=1599 limit=100 volume=625 amount=100 low=625 high=0 end=limit"
+      collected = tasks.map_index(3, i => send("register-{i}", "1 COLLECT 1"))
+      expect collected.sorted() == ["1 ERR collected", "1 ERR collected", "1 OK {sale}"]
+    })
   })
 }

@@ -5,6 +5,7 @@ import net
 import server/listener
 import ./refusal { Refusal }
 import ./register
+import ./rig
 import ./state
 import ./wire
 
@@ -13,22 +14,25 @@ const max_line_size = 256
 // A client that's stopped in a debugger should keep its connection.
 pub const options: listener.Options = listener.Options { idle_timeout: 1h, read_timeout: 1m }
 
-pub fn handle_connection(edit connection: listener.Connection) {
+// Each has a port of its own, so a register can't do what only a customer could.
+pub type Client = register | rig
+
+pub fn handle_connection(edit connection: listener.Connection, client: Client) {
   loop {
     connection.mark_idle()  // A shutdown doesn't wait for a connection that is between requests.
     line = connection.read_line(max_line_size)
 
     // A client that sends something else may be speaking another protocol, so its later lines
     // mustn't run as commands.
-    reply = respond(line) else return connection.send("? ERR unknown\n")
+    reply = respond(client, line) else return connection.send("? ERR unknown\n")
     connection.send("{reply}\n")
   }
 }
 
 // Returns none if the line isn't a command.
-fn respond(line: [u8]) -> Text? {
+fn respond(client: Client, line: [u8]) -> Text? {
   request = wire.split(line) catch _ { return none }
-  answer = carry_out(request) catch e {
+  answer = carry_out(client, request) catch e {
     match e {
       Refusal(:unknown) => return none
       Refusal(reason) => return "{request.address} ERR {reason.name}"
@@ -42,9 +46,15 @@ fn respond(line: [u8]) -> Text? {
   if answer.is_empty() { "{request.address} OK" } else { "{request.address} OK {answer}" }
 }
 
-fn carry_out(request: wire.Request) -> Text {
-  register.query(state.saved(), request)
-    else state.change(forecourt => register.run(edit forecourt, request))
+fn carry_out(client: Client, request: wire.Request) -> Text {
+  match client {
+    :register => register.query(state.saved(), request)
+      else state.change(forecourt => register.run(edit forecourt, request))
+    :rig => {
+      state.change(forecourt => rig.run(edit forecourt, request))
+      ""
+    }
+  }
 }
 
 // The protocol has no message for the end of a connection.

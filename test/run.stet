@@ -8,10 +8,15 @@ import settings
 fn main() {
   program = Env.get("PROGRAM") else panic("PROGRAM isn't set")
   port = settings.port("PORT") else panic("PORT isn't set")
-  command = exec.any_program(program, ["--listen", "127.0.0.1:{port}"])
+  command =
+    exec.any_program(program, ["--listen", "127.0.0.1:{port}", "--rig", "127.0.0.1:{port + 1}"])
   :started(server) = exec.start(command, exec.Start { output: :pipe, error: :inherit })
     else panic("the server didn't start")
-  if Exec.stream(server, :output)?.next() is none { panic("the server didn't start") }
+  output = Exec.stream(server, :output) else panic("the server has no output")
+  var printed = List<u8>()
+  while printed.count(c => c == '\n') < 2 {
+    printed.extend(output.next() else panic("the server didn't listen on both ports"))
+  }
 
   register = net.connect("127.0.0.1", port)
   register.add("1 PRICE 87 1500\n".bytes)

@@ -1,0 +1,53 @@
+// The test rig's commands, which play the customers and the world. README.md lists them.
+import ./blender { Notch }
+import ./forecourts { Forecourt }
+import ./fuels { Fuel, Pressure }
+import ./pipes { Stock }
+import ./refusal { Refusal }
+import ./wire { Request }
+
+// Other clients wait while time is advanced, so one request may only do so much.
+const max_advance = 1h
+
+pub fn run(edit forecourt: Forecourt, request: Request) {
+  match request.command {
+    "LIFT" => {
+      grade = wire.grade(request.one_argument())
+      forecourt.pump(request.pump()).lift(grade)
+    }
+    "SQUEEZE" => {
+      notch = Notch.of(wire.number(request.one_argument())) else fail Refusal.args
+      forecourt.pump(request.pump()).set_trigger(notch)
+    }
+    "RELEASE" => {
+      request.no_arguments()
+      forecourt.pump(request.pump()).set_trigger(none)
+    }
+    "HANG" => {
+      request.no_arguments()
+      forecourt.pump(request.pump()).hang_up()
+    }
+    "STOCK" => {
+      (fuel, number) = pipe_setting(request)
+      forecourt.supply.pipe(fuel).set_stock(Stock.of(number) else fail Refusal.args)
+    }
+    "PRESSURE" => {
+      (fuel, number) = pipe_setting(request)
+      forecourt.supply.pipe(fuel).set_head(Pressure.of(number) else fail Refusal.args)
+    }
+    "ADVANCE" => {
+      request.no_pump()
+      ms = wire.number(request.one_argument())
+      tick_ms = forecourts.tick_length.ms()
+      if ms > max_advance.ms() or ms % tick_ms != 0 { fail Refusal.args }
+      forecourt.advance(ms / tick_ms)
+    }
+    else => fail Refusal.unknown
+  }
+}
+
+fn pipe_setting(request: Request) -> (Fuel, Int) {
+  request.no_pump()
+  (name, digits) = request.two_arguments()
+  (wire.fuel(name), wire.number(digits))
+}
