@@ -51,6 +51,11 @@ fn Supply.can_serve(self, pump: Pump) -> Bool {
 
 fn Supply.pressures(self) -> Pressures { Pressures { low: @low.pressure, high: @high.pressure } }
 
+// As after a power cut, each running sale ends at what was last saved, and waits to be collected.
+pub fn Forecourt.restart(edit self) {
+  for edit pump in @pumps { pump.end_sale(:power) }
+}
+
 pub fn Forecourt.advance(edit self, ticks: Int) {
   for _ in 0..ticks { @tick() }
 }

@@ -7,21 +7,29 @@ import server/listener
 import server/saved_state
 import ./state { database }
 import ./talk
+import ./timekeeper
 
-data Options is cli.Cli {
-  listen: net.Address,  // where the register connects
-  rig: net.Address,     // where tests connect, to play the customers
-  data: cli.File?,      // the folder that holds the forecourt (data by default)
+// With a manual clock, time passes only when the rig advances it.
+type ClockKind = real | manual
+
+data Options {
+  listen: net.Address,       // where the register connects
+  rig: net.Address,          // where tests connect, to play the customers
+  data: cli.File?,           // the folder that holds the forecourt (data by default)
+  clock: ClockKind = :real,  // whether time passes by itself
 }
 
-fn serve(client: talk.Client, address: net.Address) {
+Options is cli.Cli { clock as "--clock" }
+
+fn serve(client: talk.Client, address: net.Address, background: concurrent fn()) {
   has_listened = listener.serve(
     address.host,
     address.port,
     talk.options,
-    port => Console.line("{client.name} on {address.line_with_port(port)}"),
+    port => Console.line("{client.title} on {address.line_with_port(port)}"),
     connection => talk.handle_connection(edit connection, client),
     talk.send_goodbye,
+    background,
   )
   if not has_listened { tasks.quit(1) }
 }
@@ -34,7 +42,13 @@ fn main() {
   folder: Path = options.data?.path() else "data"
   with saved_state.Store = database.open_in(folder) {
     database.upkeep().run(() => {
-      _ = tasks.all(() => serve(:register, options.listen), () => serve(:rig, options.rig))
+      state.change(forecourt => forecourt.restart())
+      _ = tasks.all(
+        () => serve(:register, options.listen, () => {}),
+        () => serve(:rig, options.rig, () => {
+          if options.clock is :real { timekeeper.keep_time() }
+        }),
+      )
     })
   }
 }

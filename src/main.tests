@@ -1,13 +1,15 @@
 // These tests run the real main on a simulated network, disk and clock.
 import tasks
 import server/scenarios {
-  checkpoint, connect_to, power_loss, send_sigterm, start, write_bytes, write_bytes_until,
+  checkpoint, connect_to, power_loss, send_sigterm, set_disk_fault, start, wait, write_bytes,
+  write_bytes_until,
 }
 
 with scenarios
 
-fn with_server(scenario: fn()) {
-  scenarios.run(main, settings: ["--listen", "127.0.0.1:8090", "--rig", "127.0.0.1:9000"], () => {
+fn with_server(clock: Str = "manual", scenario: fn()) {
+  settings = ["--listen", "127.0.0.1:8090", "--rig", "127.0.0.1:9000", "--clock", clock]
+  scenarios.run(main, settings: settings, () => {
     connect_to("rig", 9000)
     scenario()
   })
@@ -145,5 +147,95 @@ test "when registers race, one authorizes the pump and one collects its sale" {
       collected = tasks.map_index(3, i => send("register-{i}", "1 COLLECT 1"))
       expect collected.sorted() == ["1 ERR collected", "1 ERR collected", "1 OK {sale}"]
     })
+  })
+}
+
+// Returns how many ticks' worth of full flow pump 1 gained during `pass_time`, and how many ticks
+// that took by the scene's clock.
+fn ticks_of_flow(pass_time: fn()) -> (Int, Int) {
+  start_fueling(1, 87, 5000)
+  expect rig("* ADVANCE 1000") == "* OK"
+  began = checkpoint().at
+  before = field(register("1 POLL"), "volume")
+  pass_time()
+  elapsed_ms = checkpoint().at - began
+  ((field(register("1 POLL"), "volume") - before) / 66, elapsed_ms / 100)
+}
+
+test "fuel flows in real time, however slow the disk has been" {
+  with_server("real", () => {
+    (flowed, elapsed) = ticks_of_flow(() => {
+      if each(false, true) { set_disk_fault(:slow(350ms)) }
+      wait(9s)
+      set_disk_fault(:ok)
+      wait(1s)
+    })
+
+    expect elapsed >= 100 and (flowed - elapsed).abs() <= 1
+  })
+}
+
+test "a manual clock doesn't move by itself" {
+  with_server(() => { expect ticks_of_flow(() => wait(10s)).0 == 0 })
+}
+
+test "while the disk is full, no fuel flows and the register is told" {
+  with_server("real", () => {
+    start_fueling(1, 87, 5000)
+    wait(1s)
+    set_disk_fault(:full)
+    wait(1s)
+    paused = register("1 POLL")
+    wait(5s)
+    expect register("1 STOP") == "1 ERR down"
+    expect register("1 POLL") == paused
+
+    set_disk_fault(:ok)
+    wait(2s)
+    expect 0 < field(register("1 POLL"), "volume") - field(paused, "volume") <= 1_400
+  })
+}
+
+test "a power failure ends a running sale, and keeps held sales and unused authorizations" {
+  with_server(() => {
+    start_fueling(1, 89, 5000)
+    start_fueling(2, 93, 100)
+    expect register("3 AUTH 700") == "3 OK"
+    expect rig("* ADVANCE 10000") == "* OK"
+    running = register("1 POLL")
+    held = register("2 POLL")
+
+    power_loss()
+    start([])
+    expect send("after", "1 POLL") == running.replace("fueling", "finished") + " end=power"
+    expect send("after", "2 POLL") == held
+    expect send("after", "3 POLL") == "3 OK authorized nozzle=down limit=700"
+    expect field(send("after", "1 TOTALS 89"), "volume") == field(running, "volume")
+  })
+}
+
+// This runs many times, each with a different fault inside `simulate`: a crash, a power loss, a
+// full disk or a failed sync, at each write and sync in turn.
+test "whatever fails, a sale is counted once, and matches what left the tank" {
+  with_server(() => {
+    start_fueling(1, 87, 500)
+    expect rig("* ADVANCE 1000") == "* OK"
+    reply = simulate(() => {
+      _ = rig("* ADVANCE 60000")
+      register("1 COLLECT 1")
+    })
+
+    // If the sale was handed over, it's gone. If it's still there, it can be collected.
+    expect send("after", "1 STOP") == "1 OK"
+    status = send("after", "1 POLL")
+    if reply.starts_with("1 OK") { expect status == "1 OK idle nozzle=up" }
+    sale = if status.starts_with("1 OK finished") { send("after", "1 COLLECT 1") } else { reply }
+
+    totals = send("after", "1 TOTALS 87")
+    expect field(totals, "sales") == 1
+    expect field(totals, "volume") == 20_000_000 - field(send("after", "* TANK low"), "stock")
+    if sale.starts_with("1 OK") {
+      expect totals == "1 OK sales=1 volume={field(sale, "volume")} amount={field(sale, "amount")}"
+    }
   })
 }

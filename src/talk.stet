@@ -15,7 +15,10 @@ const max_line_size = 256
 pub const options: listener.Options = listener.Options { idle_timeout: 1h, read_timeout: 1m }
 
 // Each has a port of its own, so a register can't do what only a customer could.
-pub type Client = register | rig
+pub table Client | title: Literal {
+  register       | "register"
+  rig            | "rig"
+}
 
 pub fn handle_connection(edit connection: listener.Connection, client: Client) {
   loop {
