@@ -23,6 +23,7 @@ pub fn Supply.pipe(self, fuel: Fuel) -> edit Pipe {
 
 // Why a grade is off sale at a pump.
 pub type Obstacle =
+  | leak   // A pipe that it needs has failed its leak test.
   | empty  // A tank that it needs is empty.
   | blend  // This pump failed to hold its blend.
 
@@ -30,8 +31,8 @@ pub type Obstacle =
 pub fn Supply.obstacle(self, pump: Pump, grade: Grade) -> Obstacle? {
   // **Unaffected grades.** A grade is off sale only for trouble with its own blend or its own
   // fuels.
-  spec has_low = @low.stock > 0
-  spec has_high = @high.stock > 0
+  spec has_low = @low.stock > 0 and @low.verdict is not :failed
+  spec has_high = @high.stock > 0 and @high.verdict is not :failed
   spec has_its_fuels = match grade {
     :regular => has_low
     :midgrade | :plus => has_low and has_high
@@ -40,6 +41,7 @@ pub fn Supply.obstacle(self, pump: Pump, grade: Grade) -> Obstacle? {
 
   claim (result is none) == (has_its_fuels and not pump.is_locked(grade))
 
+  if Fuel.all.any(fuel => grade.needs(fuel) and @pipe(fuel).is_shut()) { return :leak }
   if Fuel.all.any(fuel => grade.needs(fuel) and @pipe(fuel).stock == 0) { return :empty }
   if pump.is_locked(grade) { :blend } else { none }
 }
@@ -63,6 +65,15 @@ pub fn Forecourt.advance(edit self, ticks: Int) {
 // Each pump sets its valves by the pressures that it last read, all of those valves together
 // decide the new pressures, and the fuel flows at those.
 fn Forecourt.tick(edit self) {
+  // **Leak tests.** None runs while anyone has a nozzle up.
+  claim if any pump in old @pumps { pump.nozzle is not :hung } {
+    not @supply.low.is_testing() and not @supply.high.is_testing()
+  }
+
+  is_everyone_idle = @pumps.all(pump => pump.nozzle is :hung)
+  @supply.low.watch_for_leaks(is_everyone_idle)
+  @supply.high.watch_for_leaks(is_everyone_idle)
+
   last_read = @supply.pressures()
   var low_opening: Size = 0, high_opening: Size = 0
   for pump in @pumps {

@@ -96,3 +96,61 @@ test "a tank that runs dry ends the sales that need it, and no others" {
   forecourt.advance(20)
   expect forecourt.pump(5).phase is :fueling(_)
 }
+
+test "a leak test ends 16 s after the last customer, and fails from 190 mL a minute" {
+  (leak, verdict) = each(
+    (0, pipes.Verdict.passed),
+    (189, pipes.Verdict.passed),
+    (190, pipes.Verdict.failed),
+    (100_000, pipes.Verdict.failed),
+  )
+  var forecourt = Forecourt {}
+  forecourt.supply.low.set_leak(leak)
+  forecourt.supply.low.set_head(each(100, 400))
+  forecourt.advance(159)
+  expect forecourt.supply.low.verdict is :untested
+  forecourt.advance(1)
+  expect forecourt.supply.low.verdict == verdict
+  expect forecourt.supply.high.verdict is :passed
+}
+
+test "a customer cuts a leak test short and is served, and it starts over when they leave" {
+  var forecourt = Forecourt {}
+  forecourt.supply.low.set_leak(6_000)
+  forecourt.advance(159)
+  expect forecourt.supply.low.is_testing()
+
+  forecourt.start(1, :midgrade, 1000)
+  forecourt.advance(1000)
+  expect forecourt.pump(1).phase is :finished(_, :limit)
+  expect forecourt.supply.low.verdict is :untested
+
+  // Neither the uncollected sale nor an unused authorization holds it up.
+  forecourt.pump(1).hang_up()
+  forecourt.pump(2).authorize(500)
+  forecourt.advance(160)
+  expect forecourt.grades_on_sale(2) == [93]
+}
+
+test "a pipe that can't be brought up to pressure isn't tested, and stays shut" {
+  var forecourt = Forecourt {}
+  forecourt.supply.low.set_leak(500)
+  forecourt.advance(160)
+  forecourt.supply.low.set_leak(0)
+  if each(false, true) {
+    forecourt.supply.low.set_head(99)
+  } else {
+    forecourt.supply.low.set_stock(0)
+  }
+
+  forecourt.advance(1000)
+  expect forecourt.supply.low.is_shut()
+}
+
+test "a leak drains the tank while fuel is being drawn, and no meter counts it" {
+  var forecourt = Forecourt {}
+  forecourt.supply.low.set_leak(100)
+  forecourt.start(1, :regular)
+  forecourt.advance(600)
+  expect forecourt.supply.low.stock == 20_000_000 - forecourt.sale(1).volume() - 100
+}

@@ -104,8 +104,8 @@ test "the rig sets a tank's stock and pressure" {
       expect rig(request) == "* OK"
     }
 
-    expect register("* TANK high") == "* OK stock=5000 pressure=120"
-    expect register("* TANK low") == "* OK stock=20000000 pressure=300"
+    expect register("* TANK high") == "* OK stock=5000 pressure=120 testing=no verdict=untested"
+    expect register("* TANK low") == "* OK stock=20000000 pressure=300 testing=no verdict=untested"
   })
 }
 
@@ -122,6 +122,7 @@ test "the rig is told why a request was refused" {
       ("* ADVANCE 150", "* ERR args"),
       ("* ADVANCE 3600100", "* ERR args"),
       ("* STOCK low 100000001", "* ERR args"),
+      ("* LEAK low 100001", "* ERR args"),
       ("* PRESSURE low 401", "* ERR args"),
     ] {
       expect rig(request) == reply
@@ -237,5 +238,22 @@ test "whatever fails, a sale is counted once, and matches what left the tank" {
     if sale.starts_with("1 OK") {
       expect totals == "1 OK sales=1 volume={field(sale, "volume")} amount={field(sale, "amount")}"
     }
+  })
+}
+
+test "a leak takes its grades off sale, even after a restart, until it's mended and retested" {
+  with_server(() => {
+    for request in ["* LEAK high 200", "* ADVANCE 13000"] { expect rig(request) == "* OK" }
+    expect register("* TANK high")
+      == "* OK stock=20000000 pressure=250 testing=yes verdict=untested"
+    expect rig("* ADVANCE 3000") == "* OK"
+    expect register("* TANK high") == "* OK stock=20000000 pressure=0 testing=no verdict=failed"
+
+    start([])
+    connect_to("rig", 9000)
+    expect rig("* LEAK high 0") == "* OK"
+    expect send("after", "1 GRADES") == "1 OK 87=ok 89=leak 91=leak 93=leak"
+    expect rig("* ADVANCE 16000") == "* OK"
+    expect send("after", "1 GRADES") == "1 OK 87=ok 89=ok 91=ok 93=ok"
   })
 }

@@ -33,7 +33,8 @@ pub fn query(forecourt: Forecourt, request: Request) -> Text? {
     "TANK" => {
       pipe = forecourt.supply.pipe(wire.fuel(request.one_argument()))
       request.no_pump()
-      "stock={pipe.stock} pressure={pipe.pressure}"
+      testing = if pipe.is_testing() { "yes" } else { "no" }
+      "stock={pipe.stock} pressure={pipe.pressure} testing={testing} verdict={pipe.verdict.name}"
     }
     else => none
   }

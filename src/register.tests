@@ -33,8 +33,8 @@ test "a poll follows a sale from the call to the collection" {
   expect forecourt.ask("3 TOTALS 89") == "sales=1 volume=11772 amount=2000"
   expect forecourt.ask("3 COLLECT 1") == sale
   expect forecourt.ask("3 POLL") == "idle nozzle=up"
-  expect forecourt.ask("* TANK low") == "stock=19992152 pressure=300"
-  expect forecourt.ask("* TANK high") == "stock=19996076 pressure=300"
+  expect forecourt.ask("* TANK low") == "stock=19992152 pressure=300 testing=no verdict=untested"
+  expect forecourt.ask("* TANK high") == "stock=19996076 pressure=300 testing=no verdict=untested"
 }
 
 test "a stop is for one pump, or for all of them" {

@@ -2,7 +2,7 @@
 import ./blender { Notch }
 import ./forecourts { Forecourt }
 import ./fuels { Fuel, Pressure }
-import ./pipes { Stock }
+import ./pipes { Leak, Stock }
 import ./refusal { Refusal }
 import ./wire { Request }
 
@@ -34,6 +34,10 @@ pub fn run(edit forecourt: Forecourt, request: Request) {
     "PRESSURE" => {
       (fuel, number) = pipe_setting(request)
       forecourt.supply.pipe(fuel).set_head(Pressure.of(number) else fail Refusal.args)
+    }
+    "LEAK" => {
+      (fuel, number) = pipe_setting(request)
+      forecourt.supply.pipe(fuel).set_leak(Leak.of(number) else fail Refusal.args)
     }
     "ADVANCE" => {
       request.no_pump()
