@@ -16,3 +16,16 @@ SPEC.md is a brief, so these were decided here. The owner may want them otherwis
 5. I never get a blend that's out of tolerance. The pump stops first.
 6. Trouble with one fuel or one blend leaves the other grades on sale.
 7. A leak test never runs while anyone has a nozzle up, and a pipe that failed one gives no fuel.
+
+## Other rules
+- After a sale ends, its nozzle gives nothing until it's hung up and lifted again, even if the pump has been authorized anew.
+- Hanging up before any fuel has flowed keeps the authorization, so the customer can choose another grade. An authorization never expires, and an unused one leaves no sale.
+- A customer may choose a grade that's off sale, and the pump may be authorized. Nothing flows until the grade is back.
+- A pipe with no pressure doesn't take a grade off sale. The grade that's all that fuel just doesn't flow, and a blend drifts until it's stopped.
+- Half a cent rounds up, and a prepaid amount buys its volume to the nearest millilitre.
+- When a tank runs dry, the pumps with the lowest addresses get its last fuel.
+- Each pipe is tested once in each idle spell, and again 10 s after the rig changes its stock, pressure or leak. It isn't tested if its tank is empty or its pump gives under 100 kPa, and then it keeps its last verdict.
+- A leak drains the tank only while a customer is drawing that fuel.
+- The pressure that `TANK` reports is that of the latest tick.
+- While the disk can't be written, time stands still and polls are still answered.
+- A connection is closed, with no message, after an hour of silence, a minute's pause within a line, or a line of over 256 bytes.

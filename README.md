@@ -1,3 +1,82 @@
 # Blending fuel pumps
 
-A simulated forecourt, for developers of a filling station's register.
+A simulated forecourt, for developers of a filling station's register. Its 32 pumps blend four grades (87, 89, 91 and 93 octane) from two shared tanks, `low` and `high`. They slow down to land on a prepaid amount, and hold each sale until it's collected. Your register talks to one TCP port, and your tests play the customers on another, the *rig*.
+
+    stet build
+    tmp/main --listen 127.0.0.1:7000 --rig 127.0.0.1:7001 --clock manual
+
+It prints a line for each port once that's open. Without `--clock manual`, time also passes by itself. Everything is saved in the folder `--data` (`data` by default), so use a new folder for a new forecourt. There's no sign-in, so listen only where you trust everyone.
+
+This sells $20 of 89 octane, from bash in another terminal:
+
+    exec 3<>/dev/tcp/127.0.0.1/7000 4<>/dev/tcp/127.0.0.1/7001
+    register() { echo "$1" >&3; read -r reply <&3; echo "$reply"; }
+    rig() { echo "$1" >&4; read -r reply <&4; echo "$reply"; }
+
+    rig '1 LIFT 89'         # 1 OK
+    register '1 POLL'       # 1 OK calling nozzle=up grade=89
+    register '1 AUTH 2000'  # 1 OK
+    rig '1 SQUEEZE 3'       # 1 OK
+    rig '* ADVANCE 30000'   # * OK
+    rig '1 HANG'            # 1 OK
+    register '1 COLLECT 1'  # 1 OK sale=1 grade=89 price=1699 limit=2000 volume=11772 amount=2000 low=7848 high=3924 end=limit
+    register '1 TOTALS 89'  # 1 OK sales=1 volume=11772 amount=2000
+
+## The protocol
+A request is one line: an address, a command and its arguments. The address is a pump from 1 to 32 (`N` below), or `*` for the forecourt. Each gets one line in reply, in order, which is the address and then `OK …` or `ERR reason`. Volumes are in millilitres, amounts in cents, and prices in tenths of a cent a litre.
+
+| The register sends | What it does |
+|-|-|
+| `N POLL` | Returns the pump's state, as below |
+| `N AUTH cents` | Authorizes one sale, of 1 to 999999 cents. For pay-later, use a high limit |
+| `N STOP`, `* STOP` | Ends a running sale, or withdraws an unused authorization. Poll to see which |
+| `N COLLECT number` | Returns that finished sale, and frees the pump |
+| `N PRICE grade price`, `* PRICE …` | Posts a price, from 1 to 9999. A sale whose fuel has begun to flow keeps its own |
+| `N PRICES` | Returns `87=1599 89=1699 91=1799 93=1899`, at first |
+| `N GRADES` | Returns `87=ok 89=…`, with `leak`, `empty` or `blend` for a grade that's off sale |
+| `N RESET`, `* RESET` | Puts failed blends back on sale |
+| `N TOTALS grade` | Returns the lifetime `sales= volume= amount=`. A sale counts from when it finishes |
+| `* TANK fuel` | Returns `stock= pressure= testing=yes\|no verdict=untested\|passed\|failed` |
+
+A poll returns one of these. Sales are numbered from 1 at each pump.
+
+    idle nozzle=up|down
+    calling nozzle=up grade=
+    authorized nozzle=up|down [grade=] limit=
+    fueling nozzle=up sale= grade= price= limit= volume= amount= low= high=
+    finished nozzle=up|down sale= … high= end=limit|hangup|stop|blend|supply|power
+
+| The rig sends | What it does |
+|-|-|
+| `N LIFT grade`, `N HANG` | Lifts the nozzle and chooses a grade, or hangs it up |
+| `N SQUEEZE notch`, `N RELEASE` | Works the trigger. Notches 1 to 3 give 13.2, 26.4 and 39.6 L/min |
+| `* STOCK fuel millilitres` | Sets what's in a tank, up to 100,000 L. It starts with 20,000 L |
+| `* PRESSURE fuel kilopascals` | Sets the strength of a tank's pump, from 0 to 400. It starts at 300 |
+| `* LEAK fuel rate` | Makes a pipe leak up to 100000 mL a minute. 0 mends it |
+| `* ADVANCE milliseconds` | Lets up to an hour pass at once, in multiples of 100 ms |
+
+The reasons for `ERR` are `args`, `address`, `busy` (the pump has an authorization or a sale), `collected`, `nosale`, `lifted` and `hung`, and none of those changes anything. After `ERR down` (it couldn't save) or a lost reply, poll to see what happened. It's safe to repeat a `COLLECT`, but the sale is only returned once, so record it from the poll first. A line that isn't a command of that port gets `? ERR unknown`, and the connection is closed.
+
+## How the pumps behave
+- **Blending.** Each customer lowers the pressure for the others. A pump makes up its ratio's error every 100 ms, and slows one fuel when the other can't keep up. If the high-octane fuel would stray over 25 mL from its share, the sale ends with `blend`, and that grade is off sale at that pump until a `RESET`. To see it, send `* PRESSURE high 0` during a sale of 89.
+- **Landing.** The flow tapers over the last 1.3 L, and the last 120 mL come at 3.6 L/min. The charge is rounded to the nearest cent.
+- **Empty tanks.** Sales that need the fuel end with `supply`, and its grades are off sale until it's restocked.
+- **Leaks.** Once every nozzle has been down for 10 s, each pipe is sealed for 6 s. A lifted nozzle cuts that short. A leak of 190 mL a minute or more fails, which shuts the pipe until it passes a later test.
+- **Restarts.** A running sale ends with `power` and is held. Everything else is kept.
+
+## What's proved
+These hold for the values in src/sales.stet, pumps.stet, pipes.stet and forecourts.stet.
+- A sale never costs more than its authorization, and one that the pump ends at its limit costs exactly that. The charge is within half a cent of volume times price.
+- A sale begins only under an authorization, at the price that's posted when its first fuel flows, and keeps that price.
+- A finished sale stays as it is until it's collected by its number, and the pump can't be authorized meanwhile.
+- A pump's totals start at zero, grow by exactly each sale as it finishes, and move in no other way.
+- A blend is always within 25 mL of its recipe, and 87 and 93 have none of the other fuel. That's because each tick's fuel is checked before it's delivered, and it's refused only if it would break this.
+- A grade is off sale exactly when one of its own fuels is empty or has failed a leak test, or that pump has stopped that blend and hasn't been reset.
+- The last 120 mL of an authorization come no faster than 3.6 L/min.
+- No leak test runs in a tick that begins with a nozzle up. A finished test fails exactly the leaks of 190 mL a minute or more, and no pump draws on a pipe that has failed.
+
+## What's only tested
+- That fuel does flow and reach the limit, that the controller holds a blend on a busy forecourt, and that leak tests start on time.
+- That the sales match what left the tanks, and that a failed blend leaves other customers' sales running.
+- The protocol: that each command reaches the right pump, and that the replies print the right numbers.
+- Real time, clients that race, and that sales and totals survive crashes, power failures and a full disk.
