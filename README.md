@@ -65,18 +65,18 @@ The reasons for `ERR` are `args`, `address`, `busy` (the pump has an authorizati
 - **Restarts.** A running sale ends with `power` and is held. Everything else is kept.
 
 ## What's proved
-These hold for the values in src/sales.stet, pumps.stet, pipes.stet and forecourts.stet.
+These hold for the values in src/sales.stet, blender.stet, pumps.stet, pipes.stet and forecourts.stet.
 - A sale never costs more than its authorization, and one that the pump ends at its limit costs exactly that. The charge is within half a cent of volume times price.
 - A sale begins only under an authorization, at the price that's posted when its first fuel flows, and keeps that price.
 - A finished sale stays as it is until it's collected by its number, and the pump can't be authorized meanwhile.
 - A pump's totals start at zero, grow by exactly each sale as it finishes, and move in no other way.
 - A blend is always within 25 mL of its recipe, and 87 and 93 have none of the other fuel. That's because each tick's fuel is checked before it's delivered, and it's refused only if it would break this.
 - A grade is off sale exactly when one of its own fuels is empty or has failed a leak test, or that pump has stopped that blend and hasn't been reset.
-- The last 120 mL of an authorization come no faster than 3.6 L/min.
+- The last 120 mL of an authorization come no faster than 3.6 L/min. A pump that's serving a customer doesn't stall short of the limit while both tanks have fuel, at steady pressures of 20 kPa or more.
 - No leak test runs in a tick that begins with a nozzle up. A finished test fails exactly the leaks of 190 mL a minute or more, and no pump draws on a pipe that has failed.
 
 ## What's only tested
-- That fuel does flow and reach the limit, that the controller holds a blend on a busy forecourt, and that leak tests start on time.
+- That sales reach their limits as the pressures change, that the controller holds a blend on a busy forecourt, and that leak tests start on time.
 - That the sales match what left the tanks, and that a failed blend leaves other customers' sales running.
 - The protocol: that each command reaches the right pump, and that the replies print the right numbers.
 - Real time, clients that race, and that sales and totals survive crashes, power failures and a full disk.

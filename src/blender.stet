@@ -36,6 +36,9 @@ pub fn valves(sale: Sale, notch: Notch, last_read: Pressures) -> Valves {
 pub fn flow(sale: Sale, notch: Notch, last_read: Pressures, actual: Pressures) -> Mix {
   claim result.volume() <= sale.room()
 
+  // It never stalls short of the limit while the pressures are steady and fair.
+  claim if sale.room() > 0 and actual.is_fair() and actual == last_read { result.volume() > 0 }
+
   // **The landing.** The last 120 mL come no faster than 3.6 L/min.
   claim if sale.room() <= 120 { result.volume() <= 6 }
 

@@ -40,3 +40,5 @@ pub type Pressure = Int where 0 <= it <= 400
 
 // The pressure in each fuel's pipe.
 pub data Pressures { low: Pressure, high: Pressure }
+
+pub spec fn Pressures.is_fair(self) -> Bool { @low >= 20 and @high >= 20 }

@@ -38,6 +38,7 @@ pub type Pump {
   claim every method except [collect] {
     if old @phase is :finished(_, _) { @phase == old @phase }
   }
+  claim every method except [dispense, unlock_blends] { @locked == old @locked }
 
 pub Pump is store.Row
 
@@ -132,7 +133,11 @@ pub fn Pump.collect(edit self, number: Int) -> (Sale, Ending) {
   fail Refusal.nosale
 }
 
-pub fn Pump.unlock_blends(edit self) { @locked = [false; 4] }
+pub fn Pump.unlock_blends(edit self) {
+  claim every grade: Grade { not @is_locked(grade) }
+
+  @locked = [false; 4]
+}
 
 // ## The customer
 
@@ -186,6 +191,14 @@ pub fn Pump.dispense(edit self, last_read: Pressures, actual: Pressures, stock: 
   } else {
     result == Mix {}
   }
+
+  // A customer who is authorized and squeezing gets fuel, unless their sale has to end.
+  spec is_waiting = old @nozzle is :lifted(grade, some(_))
+    and not old @is_locked(grade)
+    and (old @phase is :authorized(_) or (old @phase is :fueling(sale) and sale.room() > 0))
+  spec is_supplied = actual.is_fair() and actual == last_read and stock.low > 0 and stock.high > 0
+
+  claim if is_waiting and is_supplied { result.volume() > 0 or @phase is :finished(_, :blend) }
 
   // The price isn't fixed until fuel flows, and a sale that has reached its limit is over.
   claim if @phase is :fueling(sale) and old @phase is :authorized(_) { sale.volume() > 0 }
