@@ -53,9 +53,29 @@ fn Supply.can_serve(self, pump: Pump) -> Bool {
 
 fn Supply.pressures(self) -> Pressures { Pressures { low: @low.pressure, high: @high.pressure } }
 
+fn Supply.postpone_tests(edit self) {
+  @low.postpone_test()
+  @high.postpone_test()
+}
+
+fn Forecourt.is_everyone_idle(self) -> Bool { @pumps.all(pump => pump.nozzle is :hung) }
+
+// The leak tests can't be left to the next tick, since the nozzle may be down again by then.
+pub fn Forecourt.lift(edit self, address: Address, grade: Grade) {
+  claim if succeeds {
+    not @supply.low.is_testing() and not @supply.high.is_testing()
+  }
+
+  @pump(address).lift(grade)
+  @supply.postpone_tests()
+}
+
 // As after a power cut, each running sale ends at what was last saved, and waits to be collected.
 pub fn Forecourt.restart(edit self) {
   for edit pump in @pumps { pump.end_sale(:power) }
+
+  // An earlier version could save a running test with a nozzle up.
+  if not @is_everyone_idle() { @supply.postpone_tests() }
 }
 
 pub fn Forecourt.advance(edit self, ticks: Int) {
@@ -70,7 +90,7 @@ fn Forecourt.tick(edit self) {
     not @supply.low.is_testing() and not @supply.high.is_testing()
   }
 
-  is_everyone_idle = @pumps.all(pump => pump.nozzle is :hung)
+  is_everyone_idle = @is_everyone_idle()
   @supply.low.watch_for_leaks(is_everyone_idle)
   @supply.high.watch_for_leaks(is_everyone_idle)
 

@@ -2,10 +2,9 @@ import ./money { Limit }
 import ./sales { Sale }
 
 fn Forecourt.start(edit self, address: Address, grade: Grade, limit: Limit = 999_999) {
-  edit pump = @pump(address)
-  pump.authorize(limit)
-  pump.lift(grade)
-  pump.set_trigger(3)
+  @pump(address).authorize(limit)
+  @lift(address, grade)
+  @pump(address).set_trigger(3)
 }
 
 fn Forecourt.sale(self, address: Address) -> Sale {
@@ -130,6 +129,28 @@ test "a customer cuts a leak test short and is served, and it starts over when t
   forecourt.pump(2).authorize(500)
   forecourt.advance(160)
   expect forecourt.grades_on_sale(2) == [93]
+}
+
+test "a nozzle that's lifted and hung up between ticks starts the 10 s wait over" {
+  var forecourt = Forecourt {}
+  forecourt.advance(each(1, 99, 100, 159, 160, 1000))
+  forecourt.lift(pump_count, :premium)
+  forecourt.pump(pump_count).hang_up()
+  forecourt.advance(99)
+  expect not forecourt.supply.low.is_testing() and not forecourt.supply.high.is_testing()
+  forecourt.advance(1)
+  expect forecourt.supply.low.is_testing() and forecourt.supply.high.is_testing()
+}
+
+test "a restart keeps a leak test running, unless it was saved with a nozzle up" {
+  var forecourt = Forecourt {}
+  forecourt.advance(130)
+  forecourt.restart()
+  expect forecourt.supply.low.is_testing()
+
+  forecourt.pump(1).lift(:regular)
+  forecourt.restart()
+  expect not forecourt.supply.low.is_testing() and not forecourt.supply.high.is_testing()
 }
 
 test "a pipe that can't be brought up to pressure isn't tested, and stays shut" {

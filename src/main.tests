@@ -257,3 +257,23 @@ test "a leak takes its grades off sale, even after a restart, until it's mended 
     expect send("after", "1 GRADES") == "1 OK 87=ok 89=ok 91=ok 93=ok"
   })
 }
+
+test "a lifted nozzle cuts a leak test short at once, even if it's hung up within the tick" {
+  with_server(() => {
+    for request in ["* LEAK low 500", "* ADVANCE 15900"] { expect rig(request) == "* OK" }
+    expect register("* TANK low").ends_with("testing=yes verdict=untested")
+    expect rig("1 LIFT 87") == "1 OK"
+    for fuel in ["low", "high"] {
+      expect register("* TANK {fuel}").ends_with("testing=no verdict=untested")
+    }
+
+    for request in ["1 HANG", "* ADVANCE 100"] { expect rig(request).ends_with(" OK") }
+    expect register("* TANK low").ends_with("testing=no verdict=untested")
+
+    // The next test takes the whole 16 s.
+    expect rig("* ADVANCE 15800") == "* OK"
+    expect register("* TANK low").ends_with("testing=yes verdict=untested")
+    expect rig("* ADVANCE 100") == "* OK"
+    expect register("* TANK low").ends_with("testing=no verdict=failed")
+  })
+}

@@ -65,6 +65,9 @@ pub fn Pipe.set_leak(edit self, leak: Leak) {
   @watch = :waiting(0)
 }
 
+// Abandons a running test, and starts the wait for the next one over.
+pub fn Pipe.postpone_test(edit self) { @watch = :waiting(0) }
+
 // ## Each tick
 
 pub fn Pipe.watch_for_leaks(edit self, is_everyone_idle: Bool) {

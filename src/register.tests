@@ -9,7 +9,7 @@ fn Forecourt.ask(edit self, line: Str) -> Text {
 }
 
 fn Forecourt.serve_customer(edit self, address: forecourts.Address, grade: Grade, ticks: Int) {
-  @pump(address).lift(grade)
+  @lift(address, grade)
   @pump(address).set_trigger(3)
   @advance(ticks)
 }

@@ -13,7 +13,7 @@ pub fn run(edit forecourt: Forecourt, request: Request) {
   match request.command {
     "LIFT" => {
       grade = wire.grade(request.one_argument())
-      forecourt.pump(request.pump()).lift(grade)
+      forecourt.lift(request.pump(), grade)
     }
     "SQUEEZE" => {
       notch = Notch.of(wire.number(request.one_argument())) else fail Refusal.args
