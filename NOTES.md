@@ -21,7 +21,7 @@ SPEC.md is a brief, so these were decided here. The owner may want them otherwis
 - After a sale ends, its nozzle gives nothing until it's hung up and lifted again, even if the pump has been authorized anew.
 - Hanging up before any fuel has flowed keeps the authorization, so the customer can choose another grade. An authorization never expires, and an unused one leaves no sale.
 - A customer may choose a grade that's off sale, and the pump may be authorized. Nothing flows until the grade is back.
-- A pipe with no pressure doesn't take a grade off sale. The grade that's all that fuel just doesn't flow, and a blend drifts until it's stopped.
+- A pipe with no pressure (under 3 kPa) doesn't take a grade off sale. The grade that's all that fuel just doesn't flow. A blend drifts on its other fuel until it's stopped, or lands on its limit if that comes first. If neither pipe has pressure, it waits.
 - Half a cent rounds up, and a prepaid amount buys its volume to the nearest millilitre.
 - When a tank runs dry, the pumps with the lowest addresses get its last fuel.
 - Each pipe is tested once in each idle spell, and again 10 s after the rig changes its stock, pressure or leak. It isn't tested if its tank is empty or its pump gives under 100 kPa, and then it keeps its last verdict.

@@ -36,8 +36,11 @@ pub fn valves(sale: Sale, notch: Notch, last_read: Pressures) -> Valves {
 pub fn flow(sale: Sale, notch: Notch, last_read: Pressures, actual: Pressures) -> Mix {
   claim result.volume() <= sale.room()
 
-  // It never stalls short of the limit while the pressures are steady and fair.
-  claim if sale.room() > 0 and actual.is_fair() and actual == last_read { result.volume() > 0 }
+  // It never stalls short of the limit while the pressures are steady and either of its fuels can
+  // flow.
+  claim if sale.room() > 0 and actual.can_feed(sale.grade) and actual == last_read {
+    result.volume() > 0
+  }
 
   // **The landing.** The last 120 mL come no faster than 3.6 L/min.
   claim if sale.room() <= 120 { result.volume() <= 6 }
@@ -48,10 +51,11 @@ pub fn flow(sale: Sale, notch: Notch, last_read: Pressures, actual: Pressures) -
 
   wanted = dose(sale, notch, last_read)
   open = valves(sale, notch, last_read)
-  Mix {
-    low: min(wanted.low, flow_through(open.low, actual.low)),
-    high: min(wanted.high, flow_through(open.high, actual.high)),
-  }
+  low = min(wanted.low, flow_through(open.low, actual.low))
+  high = min(wanted.high, flow_through(open.high, actual.high))
+
+  // A dose may include a spare millilitre, and both valves shut at the limit.
+  Mix { low, high: min(high, sale.room() - low) }
 }
 
 fn dose(sale: Sale, notch: Notch, last_read: Pressures) -> Mix {
@@ -67,8 +71,20 @@ fn dose(sale: Sale, notch: Notch, last_read: Pressures) -> Mix {
   least_high = total * thirds / 6
   least_low = total * (3 - thirds) / 6
   high = on_ratio.clamp(least_high, total - least_low)
-  Mix { low: total - high, high }
+  low = total - high
+
+  // Half a share of the last few millilitres rounds to nothing. So if a blend's other pipe is dead,
+  // add a spare millilitre. The dead pipe keeps its dose: if its valve shut, its pressure could
+  // recover at every other tick, and the two valves would take turns at passing nothing.
+  if total > 0 and sale.grade.is_blend() {
+    if high == 0 and is_dead(last_read.low) { return Mix { low, high: 1 } }
+    if low == 0 and is_dead(last_read.high) { return Mix { low: 1, high } }
+  }
+
+  Mix { low, high }
 }
+
+fn is_dead(pressure: Pressure) -> Bool { flow_through(wide_open, pressure) == 0 }
 
 // Returns the highest flow at which each pipe can still supply its share.
 fn fastest_on_ratio(grade: Grade, pressures: Pressures) -> Int {

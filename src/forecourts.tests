@@ -73,6 +73,53 @@ test "a weak pipe holds a blend for one customer, and loses it when others draw 
   expect forecourt.grades_on_sale(2) == [87, 89, 91, 93]
 }
 
+// Starts a sale whose authorization buys `volume`, at the highest price.
+fn Forecourt.start_small(edit self, address: Address, grade: Grade, volume: Int) {
+  @pump(address).set_price(grade, 9999)
+  @start(address, grade, volume)
+}
+
+// At 3 kPa a pipe can pass a millilitre, but only until a valve opens.
+test "a blend whose pipe gives nothing lands or is stopped, however near its limit it is" {
+  (grade, fuel) = (each(Grade.midgrade, Grade.plus), each(Fuel.all))
+  (head, ticks_before) = (each(0, 2, 3), each(0, 1, 2))
+  for volume in 1..=130 {
+    var forecourt = Forecourt {}
+    forecourt.start_small(1, grade, volume)
+    forecourt.advance(ticks_before)
+    forecourt.supply.pipe(fuel).set_head(head)
+    forecourt.advance(150)
+    expect forecourt.pump(1).phase is :finished(_, :limit | :blend)
+
+    // So little fuel can't take a blend out of tolerance.
+    if volume <= 37 { expect forecourt.pump(1).phase is :finished(_, :limit) }
+  }
+}
+
+type SmallVolume = Int where 1 <= it <= 60
+type WeakHead = Int where 0 <= it <= 24
+
+// Whatever the valves do, a pipe keeps at least a fifth of its head, and 3 kPa passes a millilitre.
+test "on weak pipes and a busy forecourt, a sale ends if any of its fuels can flow" (
+  customers: List<(Grade, SmallVolume)>,
+  low_head: WeakHead,
+  high_head: WeakHead,
+) {
+  var forecourt = Forecourt {}
+  forecourt.supply.low.set_head(low_head)
+  forecourt.supply.high.set_head(high_head)
+  served = customers.first_items(pump_count)
+  for index, (grade, volume) in served { forecourt.start_small(index + 1, grade, volume) }
+
+  forecourt.advance(300)
+  for index, (grade, _) in served {
+    can_flow = Fuel.all.any(fuel => grade.needs(fuel) and forecourt.supply.pipe(fuel).pressure >= 3)
+    if can_flow {
+      expect forecourt.pump(index + 1).phase is :finished(_, :limit | :blend)
+    }
+  }
+}
+
 test "a tank that runs dry ends the sales that need it, and no others" {
   var forecourt = Forecourt {}
   forecourt.supply.high.set_stock(1000)

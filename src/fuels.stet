@@ -41,4 +41,7 @@ pub type Pressure = Int where 0 <= it <= 400
 // The pressure in each fuel's pipe.
 pub data Pressures { low: Pressure, high: Pressure }
 
-pub spec fn Pressures.is_fair(self) -> Bool { @low >= 20 and @high >= 20 }
+// Whether any fuel that's in this grade has the 3 kPa that it takes to flow at all.
+pub spec fn Pressures.can_feed(self, grade: Grade) -> Bool {
+  (grade is not :premium and @low >= 3) or (grade is not :regular and @high >= 3)
+}

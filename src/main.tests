@@ -277,3 +277,20 @@ test "a lifted nozzle cuts a leak test short at once, even if it's hung up withi
     expect register("* TANK low").ends_with("testing=no verdict=failed")
   })
 }
+
+test "a blend that loses a pipe's pressure just short of its limit drifts until it's stopped" {
+  with_server(() => {
+    for request in ["* ADVANCE 100", "1 LIFT 89", "1 SQUEEZE 3"] {
+      expect rig(request).ends_with(" OK")
+    }
+
+    expect register("1 AUTH 2000") == "1 OK"
+    for request in ["* ADVANCE 22000", "* PRESSURE low 0"] { expect rig(request) == "* OK" }
+    expect register("1 POLL").ends_with("volume=11733 amount=1993 low=7822 high=3911")
+
+    // The limit is 39 mL away, and the 38th would be out of tolerance.
+    expect rig("* ADVANCE 10000") == "* OK"
+    expect register("1 POLL").ends_with("volume=11770 amount=2000 low=7822 high=3948 end=blend")
+    expect register("1 GRADES") == "1 OK 87=ok 89=blend 91=ok 93=ok"
+  })
+}

@@ -195,8 +195,9 @@ pub fn Pump.dispense(edit self, last_read: Pressures, actual: Pressures, stock: 
   // A customer who is authorized and squeezing gets fuel, unless their sale has to end.
   spec is_waiting = old @nozzle is :lifted(grade, some(_))
     and not old @is_locked(grade)
+    and actual.can_feed(grade)
     and (old @phase is :authorized(_) or (old @phase is :fueling(sale) and sale.room() > 0))
-  spec is_supplied = actual.is_fair() and actual == last_read and stock.low > 0 and stock.high > 0
+  spec is_supplied = actual == last_read and stock.low > 0 and stock.high > 0
 
   claim if is_waiting and is_supplied { result.volume() > 0 or @phase is :finished(_, :blend) }
 
