@@ -39,6 +39,23 @@ pub type Pump {
     if old @phase is :finished(_, _) { @phase == old @phase }
   }
   claim every method except [dispense, unlock_blends] { @locked == old @locked }
+  claim every method except [set_price] { @prices == old @prices }
+
+  // Only `authorize` makes an authorization, and only `stop` withdraws one.
+  claim every method except [authorize] {
+    if old @phase is :idle or @phase is :authorized(_) { @phase == old @phase }
+  }
+  claim every method except [stop] {
+    if old @phase is :authorized(_) { @phase is not :idle }
+  }
+
+  // The end of a sale spends its nozzle, until that's hung up.
+  claim every method {
+    if @phase is :finished(_, _) and @phase != old @phase { @nozzle is :spent | :hung }
+  }
+  claim every method except [hang_up] {
+    if old @nozzle is :spent { @nozzle is :spent }
+  }
 
 pub Pump is store.Row
 
@@ -94,7 +111,9 @@ pub fn Pump.finished_sales(self) -> Int { @totals.sum(total => total.sales) }
 // ## The register
 
 pub fn Pump.set_price(edit self, grade: Grade, price: Price) {
-  claim @price(grade) == price
+  claim every each: Grade {
+    @price(each) == if each == grade { price } else { old @price(each) }
+  }
 
   @prices[Int(grade)] = price
 }
@@ -157,6 +176,9 @@ pub fn Pump.set_trigger(edit self, notch: Notch?) {
 
 // An authorization that hasn't been used stays, so the customer can choose another grade.
 pub fn Pump.hang_up(edit self) {
+  claim succeeds == (old @nozzle is not :hung)
+  claim @nozzle is :hung and @phase is not :fueling(_)
+
   if @nozzle is :hung { fail Refusal.hung }
   @end_sale(:hangup)
   @nozzle = :hung
@@ -192,14 +214,23 @@ pub fn Pump.dispense(edit self, last_read: Pressures, actual: Pressures, stock: 
     result == Mix {}
   }
 
-  // A customer who is authorized and squeezing gets fuel, unless their sale has to end.
+  // Nobody gets fuel without squeezing the trigger, or gets a blend that has failed.
+  claim if result.volume() > 0 {
+    old @nozzle is :lifted(grade, some(_)) and not old @is_locked(grade)
+  }
+
+  // A customer who is authorized and squeezing gets fuel, unless their sale has to end. A fuel
+  // that isn't in their grade makes no difference.
   spec is_waiting = old @nozzle is :lifted(grade, some(_))
     and not old @is_locked(grade)
     and actual.can_feed(grade)
+    and (stock.low > 0 or grade is :premium)
+    and (stock.high > 0 or grade is :regular)
     and (old @phase is :authorized(_) or (old @phase is :fueling(sale) and sale.room() > 0))
-  spec is_supplied = actual == last_read and stock.low > 0 and stock.high > 0
 
-  claim if is_waiting and is_supplied { result.volume() > 0 or @phase is :finished(_, :blend) }
+  claim if is_waiting and actual == last_read {
+    result.volume() > 0 or @phase is :finished(_, :blend)
+  }
 
   // The price isn't fixed until fuel flows, and a sale that has reached its limit is over.
   claim if @phase is :fueling(sale) and old @phase is :authorized(_) { sale.volume() > 0 }
