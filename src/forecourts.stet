@@ -1,4 +1,5 @@
 // The whole forecourt as one plain value, and what happens to it as time passes.
+import ./changes { lost, meters, tank_adds_up }
 import ./fuels { Fuel, Grade, Mix, Pressures }
 import ./pipes { Pipe }
 import ./pumps { Pump }
@@ -79,7 +80,13 @@ pub fn Forecourt.restart(edit self) {
 }
 
 pub fn Forecourt.advance(edit self, ticks: Int) {
-  for _ in 0..ticks { @tick() }
+  claim every fuel: Fuel { tank_adds_up(old self, self, fuel, max(ticks, 0)) }
+
+  for done in 0..ticks {
+    invariant tank_adds_up(old self, self, :low, done) and tank_adds_up(old self, self, :high, done)
+
+    @tick()
+  }
 }
 
 // Each pump sets its valves by the pressures that it last read, all of those valves together
@@ -90,22 +97,67 @@ fn Forecourt.tick(edit self) {
     not @supply.low.is_testing() and not @supply.high.is_testing()
   }
 
+  claim tank_adds_up(old self, self, :low, 1) and tank_adds_up(old self, self, :high, 1)
+
+  // A leak loses just a tick's worth while its fuel is being sold, and nothing if nobody wants any.
+  claim every fuel: Fuel {
+    loss = lost(old self, self, fuel)
+    seepage = (old self).supply.pipe(fuel).seepage()
+    if meters(self, fuel) != meters(old self, fuel) {
+      loss == seepage
+    } else if any pump in old @pumps { pump.is_asking_for(fuel) } {
+      loss == seepage or loss == 0
+    } else {
+      loss == 0
+    }
+  }
+
   is_everyone_idle = @is_everyone_idle()
   @supply.low.watch_for_leaks(is_everyone_idle)
   @supply.high.watch_for_leaks(is_everyone_idle)
 
   last_read = @supply.pressures()
-  var low_opening: Size = 0, high_opening: Size = 0
+  (low_opening, high_opening) = @total_openings(last_read)
+  @supply.low.settle(low_opening)
+  @supply.high.settle(high_opening)
+
+  spec settled = self
+  for edit pump in @pumps {
+    invariant lost(settled, self, :low) == 0 and lost(settled, self, :high) == 0
+    invariant @supply.low.stock <= settled.supply.low.stock
+      and @supply.high.stock <= settled.supply.high.stock
+    invariant if low_opening == 0 { @supply.low.stock == settled.supply.low.stock }
+    invariant if high_opening == 0 { @supply.high.stock == settled.supply.high.stock }
+
+    @supply.serve(edit pump, last_read)
+  }
+}
+
+// Returns how far all the valves on the low pipe are open together, and those on the high pipe.
+fn Forecourt.total_openings(self, last_read: Pressures) -> (Size, Size) {
+  claim if result.0 > 0 {
+    any pump in @pumps { pump.is_asking_for(:low) }
+  }
+
+  claim if result.1 > 0 {
+    any pump in @pumps { pump.is_asking_for(:high) }
+  }
+
+  claim every pump in @pumps {
+    if @supply.can_serve(pump) {
+      pump.valves(last_read).low <= result.0 and pump.valves(last_read).high <= result.1
+    }
+  }
+
+  var low: Size = 0, high: Size = 0
   for pump in @pumps {
     if not @supply.can_serve(pump) { continue }
     valves = pump.valves(last_read)
-    low_opening += valves.low
-    high_opening += valves.high
+    low += valves.low
+    high += valves.high
   }
 
-  @supply.low.settle(low_opening)
-  @supply.high.settle(high_opening)
-  for edit pump in @pumps { @supply.serve(edit pump, last_read) }
+  (low, high)
 }
 
 fn Supply.serve(edit self, edit pump: Pump, last_read: Pressures) {

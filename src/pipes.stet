@@ -33,12 +33,13 @@ pub type Pipe {
   pub readonly stock: Stock = 20_000_000,
   head: Pressure = 300,  // what the tank's own pump gives when nobody is drawing
   pub readonly pressure: Pressure = 300,
-  leak: Leak = 0,
-  seeped: Size = 0,  // what has leaked short of a whole millilitre, in 600ths
+  pub readonly leak: Leak = 0,
+  pub readonly seeped: Size = 0,  // what has leaked short of a whole millilitre, in 600ths
   watch: Watch = :waiting(0),
   pub readonly verdict: Verdict = :untested,
 }
   claim if @watch is :testing(_) { @head >= least_test_pressure }
+  claim @seeped < ticks_per_minute
   claim every method except [watch_for_leaks] { @verdict == old @verdict }
 
 pub Pipe is store.Row
@@ -109,6 +110,9 @@ pub fn Pipe.settle(edit self, total_opening: Size) {
     @head * halving_opening / (halving_opening + total_opening)
   }
 }
+
+// What the leak takes from the tank in a tick, if it's fed.
+pub spec fn Pipe.seepage(self) -> Int { min(@stock, (@seeped + @leak) / 600) }
 
 fn Pipe.seep(edit self) {
   @seeped += @leak

@@ -2,7 +2,7 @@
 // fields, so the claims on Pump cover everything that can happen to it.
 import server/store
 import ./blender { Notch, Valves }
-import ./fuels { Grade, Mix, PerGrade, Pressures }
+import ./fuels { Fuel, Grade, Mix, PerGrade, Pressures }
 import ./money { Limit, Price }
 import ./refusal { Refusal }
 import ./sales { Sale }
@@ -206,6 +206,10 @@ pub fn Pump.valves(self, last_read: Pressures) -> Valves {
 pub fn Pump.dispense(edit self, last_read: Pressures, actual: Pressures, stock: Mix) -> Mix {
   claim result.low <= stock.low and result.high <= stock.high
 
+  // Nothing passes a valve that's shut.
+  claim if (old self).valves(last_read).low == 0 { result.low == 0 }
+  claim if (old self).valves(last_read).high == 0 { result.high == 0 }
+
   // The sale gains just what was drawn.
   claim if old @phase is not :finished(_, _) {
     metered(@phase).low == metered(old @phase).low + result.low
@@ -266,6 +270,13 @@ pub fn Pump.dispense(edit self, last_read: Pressures, actual: Pressures, stock: 
 
 spec fn metered(phase: Phase) -> Mix {
   if phase is :fueling(sale) | :finished(sale, _) { sale.fuel } else { Mix {} }
+}
+
+// How much of a fuel is in the sale that's running or held.
+pub spec fn Pump.meter(self, fuel: Fuel) -> Int { metered(@phase).part(fuel) }
+
+pub spec fn Pump.is_asking_for(self, fuel: Fuel) -> Bool {
+  @nozzle is :lifted(grade, some(_)) and grade.needs(fuel)
 }
 
 // Ends the running sale, if there is one.
