@@ -1,7 +1,8 @@
 // How a forecourt may change. Each rule compares it before a change with how it is after. They're
 // proved, and none of them runs.
-import ./forecourts { Forecourt }
-import ./fuels { Fuel }
+import ./forecourts { Forecourt, Supply, pump_count }
+import ./fuels { Fuel, Grade }
+import ./pumps { Pump }
 
 // ## The tanks
 
@@ -24,4 +25,80 @@ pub spec fn tank_adds_up(before: Forecourt, after: Forecourt, fuel: Fuel, ticks:
   now.leak == was.leak
     and 0 <= 600 * loss <= was.leak * ticks + was.seeped - now.seeped
     and (was.leak > 0 or loss == 0)
+}
+
+// ## As time passes
+
+pub spec fn time_passed(before: Forecourt, after: Forecourt, ticks: Int) -> Bool {
+  tank_adds_up(before, after, :low, ticks)
+    and tank_adds_up(before, after, :high, ticks)
+    and (not has_nozzle_up(before) or only_drained(before.supply, after.supply))
+    and every i in 0..pump_count { pump_ran(before.pumps[i], after.pumps[i], after.supply) }
+}
+
+pub spec fn has_nozzle_up(forecourt: Forecourt) -> Bool {
+  any pump in forecourt.pumps { pump.nozzle is not :hung }
+}
+
+// No tank has risen, and no leak test has given a verdict.
+pub spec fn only_drained(before: Supply, after: Supply) -> Bool {
+  after.low.stock <= before.low.stock
+    and after.high.stock <= before.high.stock
+    and after.low.verdict == before.low.verdict
+    and after.high.verdict == before.high.verdict
+}
+
+// Time fills the sale of a customer who is authorized, and may end it. It does nothing else to a
+// pump. `supply` is as it is afterwards.
+pub spec fn pump_ran(before: Pump, after: Pump, supply: Supply) -> Bool {
+  if before.phase is :idle | :finished(_, _) or before.nozzle is not :lifted(_, _) {
+    return after == before
+  }
+
+  keeps_the_rest = every grade: Grade {
+    has_failed = after.phase is :finished(sale, :blend) and sale.grade == grade
+    after.price(grade) == before.price(grade)
+      and after.is_locked(grade) == (before.is_locked(grade) or has_failed)
+  }
+
+  keeps_the_rest
+    and pumps.keeps_terms(before, after)
+    and pumps.totals_follow_sales(before, after)
+    and (before.nozzle is :lifted(_, some(_)) or meter_stood_still(before, after))
+    and match after.phase {
+      :idle => false
+      :authorized(_) => after == before
+      :fueling(_) => after.nozzle == before.nozzle
+      :finished(sale, ending) => after.nozzle is :spent
+        and before.nozzle is :lifted(grade, _)
+        and sale.grade == grade
+        and match ending {
+          :limit => sale.amount() == sale.limit
+          :blend => sale.grade.is_blend()
+          // **Unaffected sales.** Only trouble with its own grade ends one.
+          :supply => supply.obstacle(after, sale.grade) is not none
+          :hangup | :stop | :power => false
+        }
+    }
+}
+
+spec fn meter_stood_still(before: Pump, after: Pump) -> Bool {
+  after.meter(:low) == before.meter(:low) and after.meter(:high) == before.meter(:high)
+}
+
+// Two spells of time add up to one.
+pub proof fn spells_add_up(first: Forecourt, middle: Forecourt, last: Forecourt, ticks: Int) {
+  require time_passed(first, middle, ticks), time_passed(middle, last, 1)
+  claim time_passed(first, last, ticks + 1)
+
+  prove if has_nozzle_up(first) { has_nozzle_up(middle) }
+  prove every i in 0..pump_count { pump_ran(first.pumps[i], last.pumps[i], last.supply) } by {
+    runs_add_up(first.pumps[i], middle.pumps[i], last.pumps[i], middle.supply, last.supply)
+  }
+}
+
+proof fn runs_add_up(first: Pump, middle: Pump, last: Pump, earlier: Supply, later: Supply) {
+  require pump_ran(first, middle, earlier), pump_ran(middle, last, later)
+  require first.nozzle is :hung or only_drained(earlier, later)
+  claim pump_ran(first, last, later)
 }

@@ -1,5 +1,5 @@
 // The whole forecourt as one plain value, and what happens to it as time passes.
-import ./changes { lost, meters, tank_adds_up }
+import ./changes { lost, meters, pump_ran, time_passed }
 import ./fuels { Fuel, Grade, Mix, Pressures }
 import ./pipes { Pipe }
 import ./pumps { Pump }
@@ -80,12 +80,14 @@ pub fn Forecourt.restart(edit self) {
 }
 
 pub fn Forecourt.advance(edit self, ticks: Int) {
-  claim every fuel: Fuel { tank_adds_up(old self, self, fuel, max(ticks, 0)) }
+  claim time_passed(old self, self, max(ticks, 0))
 
   for done in 0..ticks {
-    invariant tank_adds_up(old self, self, :low, done) and tank_adds_up(old self, self, :high, done)
+    invariant time_passed(old self, self, done)
 
+    spec earlier = self
     @tick()
+    proof changes.spells_add_up(old self, earlier, self, done)
   }
 }
 
@@ -97,7 +99,7 @@ fn Forecourt.tick(edit self) {
     not @supply.low.is_testing() and not @supply.high.is_testing()
   }
 
-  claim tank_adds_up(old self, self, :low, 1) and tank_adds_up(old self, self, :high, 1)
+  claim time_passed(old self, self, 1)
 
   // A leak loses just a tick's worth while its fuel is being sold, and nothing if nobody wants any.
   claim every fuel: Fuel {
@@ -122,7 +124,8 @@ fn Forecourt.tick(edit self) {
   @supply.high.settle(high_opening)
 
   spec settled = self
-  for edit pump in @pumps {
+  for at, edit pump in @pumps {
+    invariant every i in 0..at { pump_ran(settled.pumps[i], @pumps[i], @supply) }
     invariant lost(settled, self, :low) == 0 and lost(settled, self, :high) == 0
     invariant @supply.low.stock <= settled.supply.low.stock
       and @supply.high.stock <= settled.supply.high.stock
@@ -161,6 +164,8 @@ fn Forecourt.total_openings(self, last_read: Pressures) -> (Size, Size) {
 }
 
 fn Supply.serve(edit self, edit pump: Pump, last_read: Pressures) {
+  claim pump_ran(old pump, pump, self)
+
   if not @can_serve(pump) { return pump.end_sale(:supply) }
   drawn = pump.dispense(last_read, @pressures(), Mix { low: @low.stock, high: @high.stock })
   @low.draw(drawn.low)

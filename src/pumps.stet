@@ -61,7 +61,7 @@ pub Pump is store.Row
 
 // **The terms.** A sale begins only under an authorization, with that limit and the price that's
 // posted then. It keeps both, and never loses fuel or disappears before it's finished.
-spec fn keeps_terms(before: Pump, after: Pump) -> Bool {
+pub spec fn keeps_terms(before: Pump, after: Pump) -> Bool {
   match (before.phase, after.phase) {
     (:idle, :fueling(_) | :finished(_, _)) => false
     (:authorized(limit), :authorized(later)) => later == limit
@@ -78,7 +78,7 @@ spec fn keeps_terms(before: Pump, after: Pump) -> Bool {
 }
 
 // **The totals.** A sale is added to its grade's total as it finishes, and nothing else moves one.
-spec fn totals_follow_sales(before: Pump, after: Pump) -> Bool {
+pub spec fn totals_follow_sales(before: Pump, after: Pump) -> Bool {
   every grade: Grade {
     (was, now) = (before.totals[Int(grade)], after.totals[Int(grade)])
     if before.phase is not :finished(_, _)
