@@ -1,7 +1,7 @@
 // How a forecourt may change. Each rule compares it before a change with how it is after. They're
 // proved, and none of them runs.
 import ./forecourts { Forecourt, Supply, pump_count }
-import ./fuels { Fuel, Grade }
+import ./fuels { Fuel, Grade, Pressures }
 import ./pumps { Pump }
 
 // ## The tanks
@@ -84,6 +84,19 @@ pub spec fn pump_ran(before: Pump, after: Pump, supply: Supply) -> Bool {
 
 spec fn meter_stood_still(before: Pump, after: Pump) -> Bool {
   after.meter(:low) == before.meter(:low) and after.meter(:high) == before.meter(:high)
+}
+
+// **Unaffected grades.** In a tick of steady pressures, a customer who is authorized and squeezing
+// gets fuel if their own grade is on sale and can flow, unless their blend has to be stopped.
+pub spec fn was_served(before: Pump, after: Pump, supply: Supply) -> Bool {
+  :lifted(grade, some(_)) = before.nozzle else return true
+  is_owed = before.phase is :authorized(_) or (before.phase is :fueling(sale) and sale.room() > 0)
+  can_flow = Pressures { low: supply.low.pressure, high: supply.high.pressure }.can_feed(grade)
+  if is_owed and can_flow and supply.obstacle(before, grade) is none {
+    not meter_stood_still(before, after) or after.phase is :finished(_, :blend)
+  } else {
+    true
+  }
 }
 
 // Two spells of time add up to one.

@@ -1,5 +1,5 @@
 // The whole forecourt as one plain value, and what happens to it as time passes.
-import ./changes { lost, meters, pump_ran, time_passed }
+import ./changes { lost, meters, pump_ran, time_passed, was_served }
 import ./fuels { Fuel, Grade, Mix, Pressures }
 import ./pipes { Pipe }
 import ./pumps { Pump }
@@ -100,6 +100,9 @@ fn Forecourt.tick(edit self) {
   }
 
   claim time_passed(old self, self, 1)
+  claim if @supply.pressures() == old @supply.pressures() {
+    every i in 0..pump_count { was_served(old @pumps[i], @pumps[i], @supply) }
+  }
 
   // A leak loses just a tick's worth while its fuel is being sold, and nothing if nobody wants any.
   claim every fuel: Fuel {
@@ -126,6 +129,10 @@ fn Forecourt.tick(edit self) {
   spec settled = self
   for at, edit pump in @pumps {
     invariant every i in 0..at { pump_ran(settled.pumps[i], @pumps[i], @supply) }
+    invariant if settled.supply.pressures() == last_read {
+      every i in 0..at { was_served(settled.pumps[i], @pumps[i], @supply) }
+    }
+
     invariant lost(settled, self, :low) == 0 and lost(settled, self, :high) == 0
     invariant @supply.low.stock <= settled.supply.low.stock
       and @supply.high.stock <= settled.supply.high.stock
@@ -165,6 +172,7 @@ fn Forecourt.total_openings(self, last_read: Pressures) -> (Size, Size) {
 
 fn Supply.serve(edit self, edit pump: Pump, last_read: Pressures) {
   claim pump_ran(old pump, pump, self)
+  claim if @pressures() == last_read { was_served(old pump, pump, self) }
 
   if not @can_serve(pump) { return pump.end_sale(:supply) }
   drawn = pump.dispense(last_read, @pressures(), Mix { low: @low.stock, high: @high.stock })

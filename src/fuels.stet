@@ -35,6 +35,10 @@ pub data Mix { low: Volume = 0, high: Volume = 0 }
 
 pub fn Mix.volume(self) -> Int { @low + @high }
 
+pub fn Mix.up_to(self, most: Mix) -> Mix {
+  Mix { low: min(@low, most.low), high: min(@high, most.high) }
+}
+
 pub spec fn Mix.part(self, fuel: Fuel) -> Int {
   if fuel is :low { @low } else { @high }
 }

@@ -250,9 +250,14 @@ pub fn Pump.dispense(edit self, last_read: Pressures, actual: Pressures, stock: 
       and (grade.is_blend() or not has_failed)
   }
 
+  // It stops a blend only if this tick's fuel would have taken it out of tolerance.
+  claim if @phase is :finished(sale, :blend) and @phase != old @phase {
+    old @nozzle is :lifted(_, some(squeeze))
+      and not sale.can_take(blender.flow(sale, squeeze, last_read, actual).up_to(stock))
+  }
+
   (current, notch) = @demand() else return Mix {}
-  passed = blender.flow(current, notch, last_read, actual)
-  drawn = Mix { low: min(passed.low, stock.low), high: min(passed.high, stock.high) }
+  drawn = blender.flow(current, notch, last_read, actual).up_to(stock)
   if drawn.volume() == 0 { return drawn }
 
   var sale = current

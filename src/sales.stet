@@ -48,20 +48,23 @@ pub fn Sale.add(edit self, mix: Mix) -> Bool {
   }
 
   // It's refused only if it has to be.
-  spec low = old @fuel.low + mix.low
-  spec high = old @fuel.high + mix.high
-
-  claim result == match @grade {
-    :regular => high == 0
-    :midgrade => (2 * high - low).abs() <= 75
-    :plus => (high - 2 * low).abs() <= 75
-    :premium => low == 0
-  }
+  claim result == (old self).can_take(mix)
 
   fuel = Mix { low: @fuel.low + mix.low, high: @fuel.high + mix.high }
   if not is_within_tolerance(@grade, fuel) { return false }
   @fuel = fuel
   true
+}
+
+// Whether the sale would be within 25 mL of its recipe, with this fuel added.
+pub spec fn Sale.can_take(self, mix: Mix) -> Bool {
+  (low, high) = (@fuel.low + mix.low, @fuel.high + mix.high)
+  match @grade {
+    :regular => high == 0
+    :midgrade => (2 * high - low).abs() <= 75
+    :plus => (high - 2 * low).abs() <= 75
+    :premium => low == 0
+  }
 }
 
 // A grade that isn't a blend may have none of the other fuel.
