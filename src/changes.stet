@@ -2,6 +2,7 @@
 // proved, and none of them runs.
 import ./forecourts { Forecourt, Supply, pump_count }
 import ./fuels { Fuel, Grade, Pressures }
+import ./pipes { stood_idle }
 import ./pumps { Pump }
 
 // ## The tanks
@@ -32,8 +33,23 @@ pub spec fn tank_adds_up(before: Forecourt, after: Forecourt, fuel: Fuel, ticks:
 pub spec fn time_passed(before: Forecourt, after: Forecourt, ticks: Int) -> Bool {
   tank_adds_up(before, after, :low, ticks)
     and tank_adds_up(before, after, :high, ticks)
-    and (not has_nozzle_up(before) or only_drained(before.supply, after.supply))
     and every i in 0..pump_count { pump_ran(before.pumps[i], after.pumps[i], after.supply) }
+    and if has_nozzle_up(before) {
+      only_drained(before.supply, after.supply)
+        and if ticks > 0 {
+          tests_are_postponed(after.supply)
+        } else {
+          after.supply == before.supply
+        }
+    } else {
+      stood_idle(before.supply.low, after.supply.low, ticks)
+        and stood_idle(before.supply.high, after.supply.high, ticks)
+    }
+}
+
+// Neither pipe is being tested, and each has its whole wait ahead of it.
+pub spec fn tests_are_postponed(supply: Supply) -> Bool {
+  supply.low.idle_time() == 0 and supply.high.idle_time() == 0
 }
 
 pub spec fn has_nozzle_up(forecourt: Forecourt) -> Bool {
@@ -65,6 +81,9 @@ pub spec fn pump_ran(before: Pump, after: Pump, supply: Supply) -> Bool {
     and pumps.keeps_terms(before, after)
     and pumps.totals_follow_sales(before, after)
     and (before.nozzle is :lifted(_, some(_)) or meter_stood_still(before, after))
+    // **Leaks.** A pipe that has failed its test gives no fuel.
+    and (supply.low.verdict is not :failed or after.meter(:low) == before.meter(:low))
+    and (supply.high.verdict is not :failed or after.meter(:high) == before.meter(:high))
     and match after.phase {
       :idle => false
       :authorized(_) => after == before
@@ -101,10 +120,10 @@ pub spec fn was_served(before: Pump, after: Pump, supply: Supply) -> Bool {
 
 // Two spells of time add up to one.
 pub proof fn spells_add_up(first: Forecourt, middle: Forecourt, last: Forecourt, ticks: Int) {
-  require time_passed(first, middle, ticks), time_passed(middle, last, 1)
+  require ticks >= 0, time_passed(first, middle, ticks), time_passed(middle, last, 1)
   claim time_passed(first, last, ticks + 1)
 
-  prove if has_nozzle_up(first) { has_nozzle_up(middle) }
+  prove has_nozzle_up(first) == has_nozzle_up(middle)
   prove every i in 0..pump_count { pump_ran(first.pumps[i], last.pumps[i], last.supply) } by {
     runs_add_up(first.pumps[i], middle.pumps[i], last.pumps[i], middle.supply, last.supply)
   }

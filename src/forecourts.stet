@@ -1,5 +1,5 @@
 // The whole forecourt as one plain value, and what happens to it as time passes.
-import ./changes { lost, meters, pump_ran, time_passed, was_served }
+import ./changes { lost, meters, pump_ran, tests_are_postponed, time_passed, was_served }
 import ./fuels { Fuel, Grade, Mix, Pressures }
 import ./pipes { Pipe }
 import ./pumps { Pump }
@@ -63,9 +63,7 @@ fn Forecourt.is_everyone_idle(self) -> Bool { @pumps.all(pump => pump.nozzle is 
 
 // The leak tests can't be left to the next tick, since the nozzle may be down again by then.
 pub fn Forecourt.lift(edit self, address: Address, grade: Grade) {
-  claim if succeeds {
-    not @supply.low.is_testing() and not @supply.high.is_testing()
-  }
+  claim if succeeds { tests_are_postponed(@supply) }
 
   @pump(address).lift(grade)
   @supply.postpone_tests()

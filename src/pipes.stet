@@ -49,6 +49,32 @@ pub fn Pipe.new() -> Pipe { Pipe {} }
 pub fn Pipe.is_testing(self) -> Bool { @watch is :testing(_) }
 pub fn Pipe.is_shut(self) -> Bool { @verdict is :failed }
 
+// The ticks that have counted toward a leak test, which runs from 100 of them until 160.
+pub spec fn Pipe.idle_time(self) -> Int {
+  claim @is_testing() == (100 <= result < 160)
+
+  match @watch {
+    :waiting(ticks) => min(ticks, 99)
+    :testing(ticks) => 100 + min(ticks, 59)
+    :done => 160
+  }
+}
+
+// **The schedule.** While everyone is idle, a pipe is tested from the 10th second to the 16th, if
+// it can be. That fails just the leaks that it should, and takes no fuel.
+pub spec fn stood_idle(before: Pipe, after: Pipe, ticks: Int) -> Bool {
+  reached = before.idle_time() + ticks
+  can_test = before.is_testing() or (before.stock > 0 and before.head >= 100)
+  has_tested = can_test and before.idle_time() < 160 <= reached
+  finding: Verdict = if before.leak >= 190 { :failed } else { :passed }
+
+  after.idle_time() == (if can_test or reached < 100 { min(reached, 160) } else { 160 })
+    and after.verdict == (if has_tested { finding } else { before.verdict })
+    and after.stock == before.stock
+    and after.head == before.head
+    and after.leak == before.leak
+}
+
 // ## The world
 
 pub fn Pipe.set_stock(edit self, stock: Stock) {
