@@ -31,7 +31,7 @@ pub type Verdict = untested | passed | failed
 
 pub type Pipe {
   pub readonly stock: Stock = 20_000_000,
-  head: Pressure = 300,  // what the tank's own pump gives when nobody is drawing
+  pub readonly head: Pressure = 300,  // what the tank's own pump gives when nobody is drawing
   pub readonly pressure: Pressure = 300,
   pub readonly leak: Leak = 0,
   pub readonly seeped: Size = 0,  // what has leaked short of a whole millilitre, in 600ths

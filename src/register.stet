@@ -1,4 +1,5 @@
 // The register's commands. README.md lists them.
+import ./commands
 import ./forecourts { Forecourt }
 import ./fuels { Grade }
 import ./money { Limit, Price }
@@ -42,6 +43,12 @@ pub fn query(forecourt: Forecourt, request: Request) -> Text? {
 
 // Carries out any other request, and returns its answer.
 pub fn run(edit forecourt: Forecourt, request: Request) -> Text {
+  claim if succeeds {
+    commands.obeyed(request, old forecourt, forecourt)
+  } else {
+    forecourt == old forecourt
+  }
+
   match request.command {
     "AUTH" => {
       limit = Limit.of(wire.number(request.one_argument())) else fail Refusal.args

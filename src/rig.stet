@@ -1,5 +1,6 @@
 // The test rig's commands, which play the customers and the world. README.md lists them.
 import ./blender { Notch }
+import ./commands
 import ./forecourts { Forecourt }
 import ./fuels { Fuel, Pressure }
 import ./pipes { Leak, Stock }
@@ -10,6 +11,12 @@ import ./wire { Request }
 const max_advance = 1h
 
 pub fn run(edit forecourt: Forecourt, request: Request) {
+  claim if succeeds {
+    commands.obeyed(request, old forecourt, forecourt)
+  } else {
+    forecourt == old forecourt
+  }
+
   match request.command {
     "LIFT" => {
       grade = wire.grade(request.one_argument())

@@ -1,0 +1,97 @@
+// What each command may do to the forecourt, in terms of the words that were sent. These rules are
+// proved, and none of them runs. They don't call wire's helpers, so a slip there can't be in both.
+import ./changes
+import ./forecourts { Forecourt, pump_count }
+import ./fuels { Grade }
+import ./pipes { Pipe }
+import ./pumps { Pump }
+import ./wire { Request }
+
+pub spec fn obeyed(request: Request, before: Forecourt, after: Forecourt) -> Bool {
+  if request.command == "ADVANCE" {
+    return argument(request, 0) is some(ms) and changes.time_passed(before, after, ms / 100)
+  }
+
+  pipe_obeyed(request, "low", before.supply.low, after.supply.low)
+    and pipe_obeyed(request, "high", before.supply.high, after.supply.high)
+    and every i in 0..pump_count { pump_obeyed(request, i + 1, before.pumps[i], after.pumps[i]) }
+}
+
+pub spec fn is_for(request: Request, address: Int) -> Bool {
+  request.address.parse_digits(10) is some(number) and number == address
+}
+
+pub spec fn is_for_or_all(request: Request, address: Int) -> Bool {
+  request.address == "*" or is_for(request, address)
+}
+
+// The number that's written as this argument.
+pub spec fn argument(request: Request, index: Int) -> Int? {
+  if 0 <= index < request.arguments.size { request.arguments[index].parse_digits(10) } else { none }
+}
+
+pub spec fn pump_obeyed(request: Request, address: Int, before: Pump, after: Pump) -> Bool {
+  // **Other pumps** are left just as they were.
+  if not is_for_or_all(request, address) { return after == before }
+
+  pumps.totals_follow_sales(before, after)
+    and (after.phase == before.phase or may_change_phase(request, address, before, after))
+    and (after.nozzle == before.nozzle or may_move_nozzle(request, address, before, after))
+    and every grade: Grade {
+      is_posted = request.command == "PRICE"
+        and argument(request, 0) == some(grade.octane)
+        and argument(request, 1) == some(after.price(grade))
+      is_reset = request.command == "RESET" and not after.is_locked(grade)
+
+      (after.price(grade) == before.price(grade) or is_posted)
+        and (after.is_locked(grade) == before.is_locked(grade) or is_reset)
+    }
+}
+
+spec fn may_change_phase(request: Request, address: Int, before: Pump, after: Pump) -> Bool {
+  (command, is_named) = (request.command, is_for(request, address))
+  match (before.phase, after.phase) {
+    (:idle, :authorized(limit)) =>
+      command == "AUTH" and is_named and argument(request, 0) == some(limit)
+    (:authorized(_), :idle) => command == "STOP"
+    (:fueling(earlier), :finished(sale, :stop)) => command == "STOP" and sale == earlier
+    (:fueling(earlier), :finished(sale, :hangup)) =>
+      command == "HANG" and is_named and sale == earlier
+    (:finished(_, _), :idle) =>
+      command == "COLLECT" and is_named and argument(request, 0) == some(before.finished_sales())
+    else => false
+  }
+}
+
+spec fn may_move_nozzle(request: Request, address: Int, before: Pump, after: Pump) -> Bool {
+  (command, is_named) = (request.command, is_for(request, address))
+  match (before.nozzle, after.nozzle) {
+    (:hung, :lifted(grade, none)) =>
+      command == "LIFT" and is_named and argument(request, 0) == some(grade.octane)
+    (:lifted(chosen, _), :lifted(grade, trigger)) => is_named
+      and grade == chosen
+      and match trigger {
+        some(notch) => command == "SQUEEZE" and argument(request, 0) == some(notch)
+        none => command == "RELEASE"
+      }
+    (:lifted(_, _), :spent) => after.phase is :finished(_, _) and before.phase is :fueling(_)
+    (_, :hung) => command == "HANG" and is_named
+    else => false
+  }
+}
+
+// A command can put off a leak test, but it can't hurry one or change its verdict.
+pub spec fn pipe_obeyed(request: Request, fuel: Str, before: Pipe, after: Pipe) -> Bool {
+  after.verdict == before.verdict
+    and (after.idle_time() == before.idle_time() or after.idle_time() == 0)
+    and (after.stock == before.stock or is_setting(request, "STOCK", fuel, after.stock))
+    and (after.head == before.head or is_setting(request, "PRESSURE", fuel, after.head))
+    and (after.leak == before.leak or is_setting(request, "LEAK", fuel, after.leak))
+}
+
+spec fn is_setting(request: Request, command: Str, fuel: Str, value: Int) -> Bool {
+  request.command == command
+    and request.address == "*"
+    and argument(request, 1) == some(value)
+    and request.arguments[0] == fuel
+}
