@@ -95,3 +95,45 @@ spec fn is_setting(request: Request, command: Str, fuel: Str, value: Int) -> Boo
     and argument(request, 1) == some(value)
     and request.arguments[0] == fuel
 }
+
+// ## Valid requests
+// A server that refused or ignored everything would keep the rules above.
+
+pub spec fn has_form(request: Request, command: Str, argument_count: Int) -> Bool {
+  request.command == command and request.arguments.size == argument_count
+}
+
+// Whether the register's request has to be accepted, on account of the pump at this address.
+pub spec fn is_valid_at(request: Request, address: Int, pump: Pump) -> Bool {
+  (first, second) = (argument(request, 0) else 0, argument(request, 1) else 0)
+  is_named = is_for(request, address)
+  is_addressed = is_for_or_all(request, address)
+
+  (has_form(request, "AUTH", 1) and is_named and pump.phase is :idle and 1 <= first <= 999_999)
+    or (has_form(request, "COLLECT", 1)
+      and is_named
+      and pump.phase is :finished(_, _)
+      and argument(request, 0) == some(pump.finished_sales()))
+    or (has_form(request, "PRICE", 2)
+      and is_addressed
+      and first is 87 | 89 | 91 | 93
+      and 1 <= second <= 9_999)
+    or (has_form(request, "STOP", 0) and is_addressed)
+    or (has_form(request, "RESET", 0) and is_addressed)
+}
+
+// What a pump is like once it has accepted the register's request.
+pub spec fn took_effect(request: Request, pump: Pump) -> Bool {
+  match request.command {
+    "AUTH" => pump.phase is :authorized(limit) and argument(request, 0) == some(limit)
+    "COLLECT" => pump.phase is :idle
+    "PRICE" => every grade: Grade {
+      if argument(request, 0) == some(grade.octane) {
+        argument(request, 1) == some(pump.price(grade))
+      }
+    }
+    "STOP" => pump.phase is :idle | :finished(_, _)
+    "RESET" => every grade: Grade { not pump.is_locked(grade) }
+    else => false
+  }
+}
