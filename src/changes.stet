@@ -5,6 +5,45 @@ import ./fuels { Fuel, Grade, Pressures }
 import ./pipes { stood_idle }
 import ./pumps { Pump }
 
+// ## Any change
+
+pub spec fn keeps_rules(before: Forecourt, after: Forecourt) -> Bool {
+  (tests_wait_for_customers(after) or not tests_wait_for_customers(before))
+    and every i in 0..pump_count { keeps_sales(before.pumps[i], after.pumps[i]) }
+}
+
+// A sale keeps its terms, is counted once, and leaves a pump only as it was when it finished.
+spec fn keeps_sales(before: Pump, after: Pump) -> Bool {
+  pumps.keeps_terms(before, after)
+    and pumps.totals_follow_sales(before, after)
+    and (before.phase is not :finished(_, _) or after.phase == before.phase or after.phase is :idle)
+}
+
+// **Leak tests.** None runs while anyone has a nozzle up. A restart makes this true of any data.
+pub spec fn tests_wait_for_customers(forecourt: Forecourt) -> Bool {
+  not has_nozzle_up(forecourt) or tests_are_postponed(forecourt.supply)
+}
+
+// ## A restart
+
+// It ends the running sales where they were, and keeps everything else.
+pub spec fn restarted(before: Forecourt, after: Forecourt) -> Bool {
+  tests_wait_for_customers(after)
+    and (after.supply == before.supply or not tests_wait_for_customers(before))
+    and every i in 0..pump_count { lost_power(before.pumps[i], after.pumps[i]) }
+}
+
+pub spec fn lost_power(before: Pump, after: Pump) -> Bool {
+  :fueling(sale) = before.phase else return after == before
+  after.phase == :finished(sale, :power)
+    and after.nozzle is :spent
+    and pumps.totals_follow_sales(before, after)
+    and every grade: Grade {
+      after.price(grade) == before.price(grade)
+        and after.is_locked(grade) == before.is_locked(grade)
+    }
+}
+
 // ## The tanks
 
 // How much of a fuel is in all the sales that are running or held.

@@ -71,6 +71,8 @@ pub fn Forecourt.lift(edit self, address: Address, grade: Grade) {
 
 // As after a power cut, each running sale ends at what was last saved, and waits to be collected.
 pub fn Forecourt.restart(edit self) {
+  claim changes.restarted(old self, self)
+
   for edit pump in @pumps { pump.end_sale(:power) }
 
   // An earlier version could save a running test with a nozzle up.

@@ -2,6 +2,7 @@
 import server/rules
 import server/saved_state
 import server/store
+import ./changes
 import ./forecourts { Forecourt }
 
 pub type State { forecourt: Forecourt = Forecourt {} }
@@ -9,8 +10,10 @@ pub type State { forecourt: Forecourt = Forecourt {} }
 pub State is store.Tables
 
 pub State is saved_state.Stored {
-  // The rules are claims on the types that the forecourt is made of.
-  fn rules(_before: State, _after: State, edit _tx: saved_state.Tx) {}
+  // This is proved of every change, and costs nothing as the server runs.
+  fn rules(before: State, after: State, edit _tx: saved_state.Tx) {
+    proved require changes.keeps_rules(before.forecourt, after.forecourt)
+  }
 }
 
 pub const database = saved_state.Database<State>.new()
