@@ -9,6 +9,9 @@ import ./state { database }
 import ./talk
 import ./timekeeper
 
+// Nothing is saved except through `state.change`, so the claim on its events covers every change.
+claim never uses saved_state.Database.change except [state.change]
+
 // With a manual clock, time passes only when the rig advances it.
 type ClockKind = real | manual
 
@@ -42,7 +45,7 @@ fn main() {
   folder: Path = options.data?.path() else "data"
   with saved_state.Store = database.open_in(folder) {
     database.upkeep().run(() => {
-      state.change(forecourt => forecourt.restart())
+      _ = state.change(:restart)
       _ = tasks.all(
         () => serve(:register, options.listen, () => {}),
         () => serve(:rig, options.rig, () => {

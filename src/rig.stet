@@ -17,6 +17,9 @@ pub fn run(edit forecourt: Forecourt, request: Request) {
     forecourt == old forecourt
   }
 
+  // A customer can't do the register's work.
+  claim if request.command is "AUTH" | "COLLECT" | "PRICE" | "STOP" | "RESET" { fails }
+
   match request.command {
     "LIFT" => {
       grade = wire.grade(request.one_argument())

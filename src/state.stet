@@ -3,7 +3,11 @@ import server/rules
 import server/saved_state
 import server/store
 import ./changes
+import ./commands
 import ./forecourts { Forecourt }
+import ./register
+import ./rig
+import ./wire { Request }
 
 pub type State { forecourt: Forecourt = Forecourt {} }
 
@@ -21,10 +25,30 @@ pub const database = saved_state.Database<State>.new()
 // Returns the forecourt as it is on disk.
 pub fn saved() -> Forecourt { database.state().forecourt }
 
-// Runs `apply` on a draft of the forecourt, and waits until its edits are on disk. If it fails,
-// they're discarded.
-pub fn change<T: Copy + Owned, E: Copy + Owned>(
-  apply: pure fn(edit Forecourt) -> T fails E uses nothing,
-) -> T {
-  database.change(rules.no_caller(), (state, _) => apply(edit state.forecourt))
+// Everything that can change the forecourt.
+pub type Event = register(Request) | rig(Request) | ticks(Int) | restart
+
+// Applies the event to a draft of the forecourt, waits until its edits are on disk, and returns its
+// answer, which may be empty. If it fails, the edits are discarded.
+pub fn change(event: Event) -> Text {
+  database.change(rules.no_caller(), (state, _) => apply(edit state.forecourt, event))
+}
+
+fn apply(edit forecourt: Forecourt, event: Event) -> Text {
+  claim if succeeds {
+    match event {
+      :register(request) | :rig(request) => commands.obeyed(request, old forecourt, forecourt)
+      :ticks(count) => changes.time_passed(old forecourt, forecourt, max(count, 0))
+      :restart => changes.restarted(old forecourt, forecourt)
+    }
+  }
+
+  match event {
+    :register(request) => return register.run(edit forecourt, request)
+    :rig(request) => rig.run(edit forecourt, request)
+    :ticks(count) => forecourt.advance(count)
+    :restart => forecourt.restart()
+  }
+
+  ""
 }

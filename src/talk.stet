@@ -5,7 +5,6 @@ import net
 import server/listener
 import ./refusal { Refusal }
 import ./register
-import ./rig
 import ./state
 import ./wire
 
@@ -51,12 +50,8 @@ fn respond(client: Client, line: [u8]) -> Text? {
 
 fn carry_out(client: Client, request: wire.Request) -> Text {
   match client {
-    :register => register.query(state.saved(), request)
-      else state.change(forecourt => register.run(edit forecourt, request))
-    :rig => {
-      state.change(forecourt => rig.run(edit forecourt, request))
-      ""
-    }
+    :register => register.query(state.saved(), request) else state.change(:register(request))
+    :rig => state.change(:rig(request))
   }
 }
 

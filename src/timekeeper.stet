@@ -10,7 +10,7 @@ pub fn keep_time() {
   while tasks.sleep(reached + tick_length - Clock.monotonic()) is :woke {
     ticks = (Clock.monotonic() - reached) / tick_length
     reached += tick_length * ticks
-    state.change(forecourt => forecourt.advance(ticks)) catch e {
+    _ = state.change(:ticks(ticks)) catch e {
       if not is_stalled and not tasks.is_canceled() { Log.line("the pumps have paused: {e}") }
       is_stalled = true
       continue
