@@ -82,6 +82,9 @@ pub fn Forecourt.restart(edit self) {
 pub fn Forecourt.advance(edit self, ticks: Int) {
   claim time_passed(old self, self, max(ticks, 0))
 
+  // In real time, a panic here would end the server. A lifetime total would have to pass 2^63.
+  claim never panics except [Pump.end_sale]
+
   for done in 0..ticks {
     invariant time_passed(old self, self, done)
 
