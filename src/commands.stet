@@ -137,3 +137,24 @@ pub spec fn took_effect(request: Request, pump: Pump) -> Bool {
     else => false
   }
 }
+
+// What a pump is like once it has accepted a customer's action. A spent nozzle ignores its trigger.
+pub spec fn was_worked(request: Request, pump: Pump) -> Bool {
+  match (request.command, pump.nozzle) {
+    ("LIFT", :lifted(grade, none)) => argument(request, 0) == some(grade.octane)
+    ("SQUEEZE", :lifted(_, some(notch))) => argument(request, 0) == some(notch)
+    ("RELEASE", :lifted(_, none)) | ("SQUEEZE" | "RELEASE", :spent) | ("HANG", :hung) => true
+    else => false
+  }
+}
+
+// What a pipe is like once the rig has set it up. A test that was running would have had a
+// different pipe for part of its time, so it starts over.
+pub spec fn was_set(request: Request, pipe: Pipe) -> Bool {
+  pipe.idle_time() == 0 and match request.command {
+    "STOCK" => argument(request, 1) == some(pipe.stock)
+    "PRESSURE" => argument(request, 1) == some(pipe.head)
+    "LEAK" => argument(request, 1) == some(pipe.leak)
+    else => false
+  }
+}

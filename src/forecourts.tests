@@ -189,6 +189,23 @@ test "a nozzle that's lifted and hung up between ticks starts the 10 s wait over
   expect forecourt.supply.low.is_testing() and forecourt.supply.high.is_testing()
 }
 
+test "a change to a tank or its pipe starts that pipe's test over, and not the other's" {
+  var forecourt = Forecourt {}
+  forecourt.advance(each(50, 130, 160))
+  other = forecourt.supply.high
+  match each(0..3) {
+    0 => forecourt.supply.low.set_stock(5_000)
+    1 => forecourt.supply.low.set_head(200)
+    else => forecourt.supply.low.set_leak(10)
+  }
+
+  expect forecourt.supply.high == other
+  forecourt.advance(99)
+  expect not forecourt.supply.low.is_testing()
+  forecourt.advance(1)
+  expect forecourt.supply.low.is_testing()
+}
+
 test "a restart keeps a leak test running, unless it was saved with a nozzle up" {
   var forecourt = Forecourt {}
   forecourt.advance(130)
