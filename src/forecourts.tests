@@ -143,6 +143,17 @@ test "a tank that runs dry ends the sales that need it, and no others" {
   expect forecourt.pump(5).phase is :fueling(_)
 }
 
+test "the pumps with the lowest addresses get a tank's last fuel" {
+  var forecourt = Forecourt {}
+  for address in [30, 9, 4] { forecourt.start(address, :regular) }
+  forecourt.advance(10)
+  before = forecourt
+  forecourt.supply.low.set_stock(100)
+  forecourt.advance(2)
+  expect [4, 9, 30].map(address => forecourt.sale(address).volume() - before.sale(address).volume())
+    == [66, 34, 0]
+}
+
 test "a leak test ends 16 s after the last customer, and fails from 190 mL a minute" {
   (leak, verdict) = each(
     (0, pipes.Verdict.passed),

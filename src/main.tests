@@ -67,6 +67,33 @@ test "a line that isn't a command closes the connection, and the lines after it 
   })
 }
 
+test "a line that isn't UTF-8 closes the connection" {
+  with_server(() => {
+    reply = write_bytes("stranger", concat(["1 POLL ", [u8(0xff)], "\n"]), 1s)
+    expect reply.bytes() == "? ERR unknown\n" and reply.is_closed()
+  })
+}
+
+test "a line may have 256 bytes, and a longer one closes the connection without being run" {
+  with_server(() => {
+    expect register("1 AUTH 100".pad_end(256)) == "1 OK"
+    reply = write_bytes("register", "1 STOP".pad_end(257) + "\n", 1s)
+    expect reply.bytes() == "" and reply.is_closed()
+    expect send("after", "1 POLL") == "1 OK authorized nozzle=down limit=100"
+  })
+}
+
+test "a connection is closed after an hour's silence, or a minute's pause within a line" {
+  with_server(() => {
+    (unfinished, patience) = each(("", 1h), ("1 AUTH 100", 1m))
+    expect register("1 POLL") == "1 OK idle nozzle=down"
+    expect not write_bytes("register", unfinished, patience - 5s).is_closed()
+    reply = write_bytes("register", "", 10s)
+    expect reply.bytes() == "" and reply.is_closed()
+    expect send("after", "1 POLL") == "1 OK idle nozzle=down"
+  })
+}
+
 test "a shutdown doesn't wait for an idle client" {
   with_server(() => {
     expect register("1 PRICE 87 1500") == "1 OK"
@@ -106,6 +133,31 @@ test "the rig sets a tank's stock and pressure" {
 
     expect register("* TANK high") == "* OK stock=5000 pressure=120 testing=no verdict=untested"
     expect register("* TANK low") == "* OK stock=20000000 pressure=300 testing=no verdict=untested"
+  })
+}
+
+test "the rig may use each end of a setting's range" {
+  with_server(() => {
+    for request in [
+      "* STOCK low 0",
+      "* STOCK low 100000000",
+      "* PRESSURE low 0",
+      "* PRESSURE low 400",
+      "* LEAK low 0",
+      "* LEAK low 100000",
+      "* ADVANCE 0",
+      "32 LIFT 93",
+      "32 SQUEEZE 1",
+      "32 SQUEEZE 2",
+      "32 SQUEEZE 3",
+      "32 RELEASE",
+      "32 HANG",
+      "* ADVANCE 3600000",
+    ] {
+      expect rig(request).ends_with(" OK")
+    }
+
+    expect register("* TANK low") == "* OK stock=100000000 pressure=0 testing=no verdict=failed"
   })
 }
 

@@ -37,6 +37,28 @@ test "a poll follows a sale from the call to the collection" {
   expect forecourt.ask("* TANK high") == "stock=19996076 pressure=300 testing=no verdict=untested"
 }
 
+test "every query answers for the pump that it names, and for no other" {
+  address = forecourts.Address.of(each(1..=pump_count)) else panic("no such pump")
+  var forecourt = Forecourt {}
+  for line in ["PRICE 91 9999", "AUTH 999999"] { expect forecourt.ask("{address} {line}") == "" }
+  forecourt.supply.low.set_head(0)
+  forecourt.serve_customer(address, :plus, 100)
+
+  sale = "sale=1 grade=91 price=9999 limit=999999 volume=74 amount=74 low=0 high=74 end=blend"
+  for (query, its_own, the_others) in [
+    ("POLL", "finished nozzle=up {sale}", "idle nozzle=down"),
+    ("PRICES", "87=1599 89=1699 91=9999 93=1899", "87=1599 89=1699 91=1799 93=1899"),
+    ("GRADES", "87=ok 89=ok 91=blend 93=ok", "87=ok 89=ok 91=ok 93=ok"),
+    ("TOTALS 91", "sales=1 volume=74 amount=74", "sales=0 volume=0 amount=0"),
+  ] {
+    for asked in 1..=pump_count {
+      expect forecourt.ask("{asked} {query}") == if asked == address { its_own } else { the_others }
+    }
+  }
+
+  expect forecourt.ask("{address} COLLECT 1") == sale
+}
+
 test "a stop is for one pump, or for all of them" {
   var forecourt = Forecourt {}
   for address in 1..=3 { expect forecourt.ask("{address} AUTH 2000") == "" }
@@ -87,6 +109,8 @@ test "a refused request is told why, and changes nothing" {
     ("1 AUTH 20.00", "args"),
     ("1 AUTH 1000000", "args"),
     ("1 AUTH 99999999999999999999", "args"),
+    ("* PRICE 87", "args"),
+    ("* PRICE 87 1500 1500", "args"),
     ("* PRICE 88 1500", "args"),
     ("* PRICE 87 10000", "args"),
     ("* TANK diesel", "args"),
