@@ -162,7 +162,6 @@ pub proof fn spells_add_up(first: Forecourt, middle: Forecourt, last: Forecourt,
   require ticks >= 0, time_passed(first, middle, ticks), time_passed(middle, last, 1)
   claim time_passed(first, last, ticks + 1)
 
-  prove has_nozzle_up(first) == has_nozzle_up(middle)
   prove every i in 0..pump_count { pump_ran(first.pumps[i], last.pumps[i], last.supply) } by {
     runs_add_up(first.pumps[i], middle.pumps[i], last.pumps[i], middle.supply, last.supply)
   }

@@ -86,6 +86,7 @@ pub fn Forecourt.advance(edit self, ticks: Int) {
   claim never panics except [Pump.end_sale]
 
   for done in 0..ticks {
+    // The ticks so far make one spell of time, and the lemma joins the next tick to it.
     invariant time_passed(old self, self, done)
 
     spec earlier = self
