@@ -236,6 +236,9 @@ pub fn Pump.dispense(edit self, last_read: Pressures, actual: Pressures, stock: 
     result.volume() > 0 or @phase is :finished(_, :blend)
   }
 
+  // It lands gently, whatever the trigger says.
+  claim if old @phase is :fueling(sale) and sale.room() <= 120 { result.volume() <= 6 }
+
   // The price isn't fixed until fuel flows, and a sale that has reached its limit is over.
   claim if @phase is :fueling(sale) and old @phase is :authorized(_) { sale.volume() > 0 }
   claim if @phase is :fueling(sale) and result.volume() > 0 { sale.room() > 0 }
