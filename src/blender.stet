@@ -25,7 +25,10 @@ pub data Valves { low: Opening = 0, high: Opening = 0 }
 
 // Returns how far the controller opens the valves for the next tick.
 pub fn valves(sale: Sale, notch: Notch, last_read: Pressures) -> Valves {
-  wanted = dose(sale, notch, last_read)
+  valves_for(dose(sale, notch, last_read), last_read)
+}
+
+fn valves_for(wanted: Mix, last_read: Pressures) -> Valves {
   Valves {
     low: opening_for(wanted.low, last_read.low),
     high: opening_for(wanted.high, last_read.high),
@@ -50,7 +53,7 @@ pub fn flow(sale: Sale, notch: Notch, last_read: Pressures, actual: Pressures) -
   claim if sale.grade is :premium { result.low == 0 }
 
   wanted = dose(sale, notch, last_read)
-  open = valves(sale, notch, last_read)
+  open = valves_for(wanted, last_read)
   low = min(wanted.low, flow_through(open.low, actual.low))
   high = min(wanted.high, flow_through(open.high, actual.high))
 
