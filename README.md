@@ -61,22 +61,43 @@ The reasons for `ERR` are `args`, `address`, `busy` (the pump has an authorizati
 - **Blending.** Each customer lowers the pressure for the others. A pump makes up its ratio's error every 100 ms, and slows one fuel when the other can't keep up. If the high-octane fuel would stray over 25 mL from its share, the sale ends with `blend`, and that grade is off sale at that pump until a `RESET`. To see it, send `* PRESSURE high 0` during a sale of 89.
 - **Landing.** The flow tapers over the last 1.3 L, and the last 120 mL come at 3.6 L/min. The charge is rounded to the nearest cent.
 - **Empty tanks.** Sales that need the fuel end with `supply`, and its grades are off sale until it's restocked.
-- **Leaks.** Once every nozzle has been down for 10 s, each pipe is sealed for 6 s. A lifted nozzle cuts that short. A leak of 190 mL a minute or more fails, which shuts the pipe until it passes a later test.
+- **Leaks.** Once every nozzle has been down for 10 s, each pipe is sealed for 6 s. A lifted nozzle cuts that short at once, however briefly it's up. A leak of 190 mL a minute or more fails, which shuts the pipe until it passes a later test.
 - **Restarts.** A running sale ends with `power` and is held. Everything else is kept.
 
 ## What's proved
-These hold for the values in src/sales.stet, blender.stet, pumps.stet, pipes.stet and forecourts.stet.
-- A sale never costs more than its authorization, and one that the pump ends at its limit costs exactly that. The charge is within half a cent of volume times price.
-- A sale begins only under an authorization, at the price that's posted when its first fuel flows, and keeps that price.
-- A finished sale stays as it is until it's collected by its number, and the pump can't be authorized meanwhile.
+Every change to the saved forecourt is a command, the passing of time or a restart, and goes through one function in src/state.stet. src/commands.stet and src/changes.stet say what each may do.
+
+**Sales**
+- A sale never costs more than its authorization, and one that ends with `limit` costs exactly that. The charge is within half a cent of volume times price.
+- A sale begins only under an authorization, at the price that's posted when its first fuel flows, and keeps that price. It gains fuel only while its trigger is squeezed, and its end leaves the nozzle dead until it's hung up.
+- A finished sale stays as it is until the register sends `COLLECT` with that pump's address and its number, and the pump can't be authorized meanwhile.
 - A pump's totals start at zero, grow by exactly each sale as it finishes, and move in no other way.
-- A blend is always within 25 mL of its recipe, and 87 and 93 have none of the other fuel. That's because each tick's fuel is checked before it's delivered, and it's refused only if it would break this.
-- A grade is off sale exactly when one of its own fuels is empty or has failed a leak test, or that pump has stopped that blend and hasn't been reset.
-- The last 120 mL of an authorization come no faster than 3.6 L/min. A pump that's serving a customer doesn't stall short of the limit while both tanks have fuel, at steady pressures of 20 kPa or more.
-- No leak test runs in a tick that begins with a nozzle up. A finished test fails exactly the leaks of 190 mL a minute or more, and no pump draws on a pipe that has failed.
+- The last 120 mL of a running sale come no faster than 3.6 L/min.
+
+**Commands**
+- Only the register's `AUTH` for that pump makes an authorization, for the amount that it names. A posted price changes only by a `PRICE` for that pump (or `*`) and grade, to the price that it names.
+- A command leaves every pump that it doesn't address just as it was, with its totals and any held sale. A refused one changes nothing.
+- A valid `AUTH`, `COLLECT`, `PRICE`, `STOP` or `RESET` isn't refused, and takes effect. So do the rig's commands for nozzles, tanks and pipes, if they're accepted.
+- A restart ends each running sale where it was, and keeps the rest of each pump.
+
+**Blends and grades**
+- A blend is always within 25 mL of its recipe, and 87 and 93 have none of the other fuel. That's because each tick's fuel is checked before it's delivered, and a blend is stopped only if that fuel would break this.
+- A grade is off sale exactly when one of its own fuels is empty or has failed a leak test, or that pump has stopped that blend and hasn't been reset. Time ends a sale only at its limit, or for such trouble with its own grade.
+- In a tick in which the pressures hold steady, a customer who is authorized and squeezing gets fuel or has their blend stopped, if their grade is on sale and either of its fuels has 3 kPa.
+
+**Tanks and leaks**
+- A tank falls by exactly what the sales gained and its leak lost, and changes otherwise only by `STOCK`. A leak loses its rate in each tick that sells its fuel, never more, and nothing while nobody is squeezing for that fuel.
+- No leak test is running while a nozzle is up, even between ticks. A lifted nozzle starts the wait over.
+- A pipe that can be tested is tested from the 10th idle second to the 16th. Only a whole test changes its verdict, which fails exactly the leaks of 190 mL a minute or more. No sale gains fuel from a pipe that has failed.
+
+**Where the proofs stop.** They begin with a request that's already split into words, and end with the forecourt that's handed to the store. They trust the store to save a change whole or not at all. They're about changes that finish: the passing of time is proved not to panic unless a lifetime total overflows 64 bits, but the commands aren't.
+
+## What's checked as it runs
+- Each tick's fuel, against the tolerance.
+- Saved data, as it's read: no sale is over its limit or out of tolerance.
 
 ## What's only tested
-- That sales reach their limits as the pressures change, that the controller holds a blend on a busy forecourt, and that leak tests start on time.
-- That the sales match what left the tanks, and that a failed blend leaves other customers' sales running.
-- The protocol: that each command reaches the right pump, and that the replies print the right numbers.
-- Real time, clients that race, and that sales and totals survive crashes, power failures and a full disk.
+- That sales reach their limits or are stopped while the pressures change, and that the controller holds a blend on a busy forecourt.
+- The protocol: splitting a line, the reason for each refusal, that valid rig commands are accepted, the limits on a connection, and that every reply prints the right pump's numbers.
+- That the server applies a restart as it starts, and that the real clock ticks on time.
+- Clients that race, and that sales and totals survive crashes, power failures and a full disk.
