@@ -2,7 +2,7 @@
 // proved, and none of them runs.
 import ./forecourts { Forecourt, Supply, pump_count }
 import ./fuels { Fuel, Grade, Pressures }
-import ./pipes { stood_idle }
+import ./pipes { Pipe, stood_idle }
 import ./pumps { Pump }
 
 // ## Any change
@@ -30,7 +30,15 @@ pub spec fn tests_wait_for_customers(forecourt: Forecourt) -> Bool {
 pub spec fn restarted(before: Forecourt, after: Forecourt) -> Bool {
   tests_wait_for_customers(after)
     and (after.supply == before.supply or not tests_wait_for_customers(before))
+    and is_same_pipe(before.supply.low, after.supply.low)
+    and is_same_pipe(before.supply.high, after.supply.high)
     and every i in 0..pump_count { lost_power(before.pumps[i], after.pumps[i]) }
+}
+
+// This leaves out how far its leak test has got.
+spec fn is_same_pipe(before: Pipe, after: Pipe) -> Bool {
+  (after.stock, after.head, after.leak, after.seeped, after.verdict)
+    == (before.stock, before.head, before.leak, before.seeped, before.verdict)
 }
 
 pub spec fn lost_power(before: Pump, after: Pump) -> Bool {

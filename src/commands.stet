@@ -83,6 +83,7 @@ spec fn may_move_nozzle(request: Request, address: Int, before: Pump, after: Pum
 // A command can put off a leak test, but it can't hurry one or change its verdict.
 pub spec fn pipe_obeyed(request: Request, fuel: Str, before: Pipe, after: Pipe) -> Bool {
   after.verdict == before.verdict
+    and after.seeped == before.seeped
     and (after.idle_time() == before.idle_time() or after.idle_time() == 0)
     and (after.stock == before.stock or is_setting(request, "STOCK", fuel, after.stock))
     and (after.head == before.head or is_setting(request, "PRESSURE", fuel, after.head))

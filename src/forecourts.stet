@@ -110,14 +110,16 @@ fn Forecourt.tick(edit self) {
 
   // A leak loses just a tick's worth while its fuel is being sold, and nothing if nobody wants any.
   claim every fuel: Fuel {
+    (was, now) = ((old self).supply.pipe(fuel), @supply.pipe(fuel))
     loss = lost(old self, self, fuel)
-    seepage = (old self).supply.pipe(fuel).seepage()
+    has_leaked = loss == was.seepage() and now.seeped == (was.seeped + was.leak) % 600
+    has_held = loss == 0 and now.seeped == was.seeped
     if meters(self, fuel) != meters(old self, fuel) {
-      loss == seepage
+      has_leaked
     } else if any pump in old @pumps { pump.is_asking_for(fuel) } {
-      loss == seepage or loss == 0
+      has_leaked or has_held
     } else {
-      loss == 0
+      has_held
     }
   }
 
