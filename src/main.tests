@@ -293,6 +293,38 @@ test "whatever fails, a sale is counted once, and matches what left the tank" {
   })
 }
 
+// Sends the requests together, and returns the replies that arrive within that time.
+fn send_together(requests: [Text], patience: Duration) -> List<Text> {
+  reply = write_bytes_until("register", requests.join("\n") + "\n", patience, _ => false)
+  reply.bytes().utf8_lossy().lines().map(line => "{line}")
+}
+
+test "of requests that are sent together, a crash loses the reply to one change at most" {
+  with_server(() => {
+    pumps = [1, 2, 3, 4, 5, 6]
+    for pump in pumps { start_fueling(pump, 87, 100) }
+    expect rig("* ADVANCE 10000") == "* OK"
+
+    set_disk_fault(:slow(1s))
+    replies = send_together(pumps.map(pump => "{pump} COLLECT 1"), each(2500ms, 4500ms))
+    power_loss()
+    set_disk_fault(:ok)
+    start([])
+
+    received = replies.count(reply => reply.ends_with("end=limit"))
+    gone = pumps.count(pump => send("after", "{pump} POLL") == "{pump} OK idle nozzle=up")
+    expect 0 < gone < pumps.size
+    expect received <= gone <= received + 1
+  })
+}
+
+test "a poll's reply doesn't wait for a later request to be saved" {
+  with_server(() => {
+    set_disk_fault(:slow(5s))
+    expect send_together(["1 POLL", "1 AUTH 100"], 1s) == ["1 OK idle nozzle=down"]
+  })
+}
+
 test "a leak takes its grades off sale, even after a restart, until it's mended and retested" {
   with_server(() => {
     for request in ["* LEAK high 200", "* ADVANCE 13000"] { expect rig(request) == "* OK" }
