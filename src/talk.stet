@@ -28,6 +28,9 @@ pub fn handle_connection(edit connection: listener.Connection, client: Client) {
     // mustn't run as commands.
     reply = respond(client, line) else return connection.send("? ERR unknown\n")
     connection.send("{reply}\n")
+
+    // The next request may be here already, and a crash while it's saved mustn't lose this reply.
+    connection.flush()
   }
 }
 
