@@ -67,6 +67,15 @@ test "a line that isn't a command closes the connection, and the lines after it 
   })
 }
 
+test "an unknown command closes the connection even while the disk is failing" {
+  with_server(() => {
+    set_disk_fault(:error)
+    expect register("1 AUTH 100") == "1 ERR down"
+    reply = write_bytes("register", "1 HELLO\n1 POLL\n", 1s)
+    expect reply.bytes() == "? ERR unknown\n" and reply.is_closed()
+  })
+}
+
 test "a line that isn't UTF-8 closes the connection" {
   with_server(() => {
     reply = write_bytes("stranger", concat(["1 POLL ", [u8(0xff)], "\n"]), 1s)
