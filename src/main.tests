@@ -198,6 +198,26 @@ test "neither port takes the other's commands" {
   })
 }
 
+const register_commands = [
+  "POLL", "AUTH", "STOP", "COLLECT", "PRICE", "PRICES", "GRADES", "RESET", "TOTALS", "TANK",
+]
+
+const rig_commands = ["LIFT", "HANG", "SQUEEZE", "RELEASE", "STOCK", "PRESSURE", "LEAK", "ADVANCE"]
+
+test "whatever state the disk is in, a port knows its own commands and no others" {
+  with_server(() => {
+    fault = each(scenarios.DiskFault.ok, scenarios.DiskFault.full, scenarios.DiskFault.error)
+    set_disk_fault(fault)
+    expect register("1 PRICE 87 1") == if fault is :ok { "1 OK" } else { "1 ERR down" }
+
+    for word in register_commands[..] + rig_commands[..] + ["HELLO", "poll"] {
+      connect_to("rig-{word}", 9000)
+      expect (send("register-{word}", "1 {word}") == "? ERR unknown") != register_commands.has(word)
+      expect (send("rig-{word}", "1 {word}") == "? ERR unknown") != rig_commands.has(word)
+    }
+  })
+}
+
 test "when registers race, one authorizes the pump and one collects its sale" {
   with_server(() => {
     simulate(only: [], () => {
