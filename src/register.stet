@@ -8,6 +8,9 @@ import ./refusal { Refusal }
 import ./sales { Sale }
 import ./wire { Request }
 
+// Whether it's one of the commands that `run` carries out.
+pub fn can_run(command: Str) -> Bool { command is "AUTH" | "COLLECT" | "PRICE" | "STOP" | "RESET" }
+
 // Answers a request that only reads, or returns none if it isn't one. An answer is what follows
 // "OK" in the reply.
 pub fn query(forecourt: Forecourt, request: Request) -> Text? {

@@ -10,6 +10,10 @@ import ./wire { Request }
 // Other clients wait while time is advanced, so one request may only do so much.
 const max_advance = 1h
 
+pub fn can_run(command: Str) -> Bool {
+  command is "LIFT" | "SQUEEZE" | "RELEASE" | "HANG" | "STOCK" | "PRESSURE" | "LEAK" | "ADVANCE"
+}
+
 pub fn run(edit forecourt: Forecourt, request: Request) {
   claim if succeeds {
     commands.obeyed(request, old forecourt, forecourt)

@@ -5,6 +5,7 @@ import net
 import server/listener
 import ./refusal { Refusal }
 import ./register
+import ./rig
 import ./state
 import ./wire
 
@@ -52,10 +53,18 @@ fn respond(client: Client, line: [u8]) -> Text? {
 }
 
 fn carry_out(client: Client, request: wire.Request) -> Text {
-  match client {
-    :register => register.query(state.saved(), request) else state.change(:register(request))
-    :rig => state.change(:rig(request))
+  if client is :register and register.query(state.saved(), request) is some(answer) {
+    return answer
   }
+
+  // A store whose disk is failing runs no change, so it can't be left to spot an unknown command.
+  event: state.Event = match client {
+    :register if register.can_run(request.command) => :register(request)
+    :rig if rig.can_run(request.command) => :rig(request)
+    else => fail Refusal.unknown
+  }
+
+  state.change(event)
 }
 
 // The protocol has no message for the end of a connection.
