@@ -257,6 +257,23 @@ test "fuel flows in real time, however slow the disk has been" {
   })
 }
 
+test "a customer gets no fuel for the time before they squeezed, while a save was slow" {
+  with_server("real", () => {
+    start_fueling(2, 93, 50_000)
+    expect register("1 AUTH 5000") == "1 OK"
+    expect rig("1 LIFT 87") == "1 OK"
+    set_disk_fault(:slow(3s))
+    wait(2500ms)
+    set_disk_fault(:ok)
+
+    squeezed = checkpoint().at
+    expect rig("1 SQUEEZE 3") == "1 OK"
+    wait(1s)
+    volume = field(register("1 POLL"), "volume")
+    expect 0 < volume <= 66 * (checkpoint().at - squeezed) / 100
+  })
+}
+
 test "a manual clock doesn't move by itself" {
   with_server(() => { expect ticks_of_flow(() => wait(10s)).0 == 0 })
 }
