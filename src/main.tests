@@ -274,6 +274,60 @@ test "a customer gets no fuel for the time before they squeezed, while a save wa
   })
 }
 
+// Sends a request that starts or stops a pump's flow, while the disk may be slow. Returns when it
+// was sent and when it was answered.
+fn timed(connection: Str, request: Str) -> (Int, Int) {
+  sent = checkpoint().at
+  expect send(connection, request).ends_with(" OK")
+  (sent, checkpoint().at)
+}
+
+// Returns for how many milliseconds a pump has given full flow, and when it was asked.
+fn flow_time(pump: Int) -> (Int, Int) {
+  asked = checkpoint().at
+  (field(register("{pump} POLL"), "volume") * 100 / 66, asked)
+}
+
+type Millis = Int where 1 <= it <= 2_000
+
+// A meter moves in whole ticks, and is read twice, so it tells the time to within 200 ms.
+test "however slow the disk, each command takes effect between its request and its reply" (
+  save_ms: Millis,
+  pauses: [Millis; 5],
+) {
+  with_server("real", () => {
+    for pump in [3, 4, 5] { start_fueling(pump, 87, 50_000) }
+    expect register("1 AUTH 50000") == "1 OK"
+    for request in ["1 LIFT 93", "2 LIFT 93", "2 SQUEEZE 3"] {
+      expect rig(request).ends_with(" OK")
+    }
+
+    // The first two start a flow, and the others stop one.
+    requests = ["1 SQUEEZE 3", "2 AUTH 50000", "3 RELEASE", "4 HANG", "5 STOP"]
+    for pump in [1, 3, 4] { connect_to("client-{pump}", 9000) }
+    earlier = [3, 4, 5].map(pump => flow_time(pump))
+
+    set_disk_fault(:slow(Duration.from_ms(save_ms)), optional: true)
+    windows = tasks.map_index(5, i => {
+      wait(Duration.from_ms(pauses[i]))
+      timed("client-{i + 1}", requests[i])
+    })
+
+    set_disk_fault(:ok)
+    wait(3s)
+    for i, (sent, answered) in windows {
+      (flowed, asked) = flow_time(i + 1)
+      took_effect = if i < 2 {
+        asked - flowed
+      } else {
+        earlier[i - 2].1 + flowed - earlier[i - 2].0
+      }
+
+      expect sent - 200 <= took_effect <= answered + 200
+    }
+  })
+}
+
 test "a manual clock doesn't move by itself" {
   with_server(() => { expect ticks_of_flow(() => wait(10s)).0 == 0 })
 }
