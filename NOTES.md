@@ -28,5 +28,6 @@ SPEC.md is a brief, so these were decided here. The owner may want them otherwis
 - Each pipe is tested once in each idle spell, and again 10 s after the rig changes its stock, pressure or leak. It isn't tested if its tank is empty or its pump gives under 100 kPa, and then it keeps its last verdict.
 - A leak drains the tank only while a customer is drawing that fuel, or trying to from a pipe with no pressure.
 - The pressure that `TANK` reports is that of the latest tick.
-- While the disk can't be written, time stands still and polls are still answered.
+- While the disk refuses to be written, time stands still and polls are still answered.
+- If the disk is only slow, or the server is paused, the real clock makes up the time afterwards. A command waits for that, so it takes effect between its request and its reply. A poll doesn't wait, and shows what's saved.
 - A connection is closed, with no message, after an hour of silence, a minute's pause within a line, or a line of over 256 bytes.

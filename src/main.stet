@@ -24,7 +24,7 @@ data Options {
 
 Options is cli.Cli { clock as "--clock" }
 
-fn serve(client: talk.Client, address: net.Address, background: concurrent fn()) {
+fn serve(client: talk.Client, address: net.Address) {
   has_listened = listener.serve(
     address.host,
     address.port,
@@ -32,9 +32,12 @@ fn serve(client: talk.Client, address: net.Address, background: concurrent fn())
     port => Console.line("{client.title} on {address.line_with_port(port)}"),
     connection => talk.handle_connection(edit connection, client),
     talk.send_goodbye,
-    background,
   )
   if not has_listened { tasks.quit(1) }
+}
+
+fn serve_both(options: Options) {
+  _ = tasks.all(() => serve(:register, options.listen), () => serve(:rig, options.rig))
 }
 
 // The exit code is 2 for a bad option, 3 if the data is in use, 4 if it's damaged, and 1 for any
@@ -43,15 +46,14 @@ fn main() {
   system.private_file_modes()  // so that this machine's other users can't read what it saves
   options = cli.read<Options>("forecourt")
   folder: Path = options.data?.path() else "data"
-  with saved_state.Store = database.open_in(folder) {
+  with saved_state.Store = database.open_in(folder), timekeeper.Schedule = timekeeper.Timetable() {
     database.upkeep().run(() => {
       _ = state.change(:restart)
-      _ = tasks.all(
-        () => serve(:register, options.listen, () => {}),
-        () => serve(:rig, options.rig, () => {
-          if options.clock is :real { timekeeper.keep_time() }
-        }),
-      )
+      match options.clock {
+        // Commands wait for the clock, so it has to outlast both listeners.
+        :real => tasks.cancel_when(() => serve_both(options), timekeeper.keep_time)
+        :manual => serve_both(options)
+      }
     })
   }
 }

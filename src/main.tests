@@ -113,6 +113,19 @@ test "a shutdown doesn't wait for an idle client" {
   })
 }
 
+test "a shutdown answers a command that's waiting for the clock to catch up" {
+  with_server("real", () => {
+    start_fueling(1, 87, 5000)
+    set_disk_fault(:slow(400ms))
+    wait(1s)
+    since = checkpoint()
+    expect write_bytes("register", "1 STOP\n", 10ms).bytes() == ""
+    send_sigterm()
+    expect write_bytes("register", "", 1s).bytes() == "1 OK\n"
+    expect since.exit_codes() == [0]
+  })
+}
+
 test "a customer pauses, tops up gently and hangs up" {
   with_server(() => {
     start_fueling(1, 87, 5000)

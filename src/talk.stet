@@ -7,6 +7,7 @@ import ./refusal { Refusal }
 import ./register
 import ./rig
 import ./state
+import ./timekeeper
 import ./wire
 
 const max_line_size = 256
@@ -64,6 +65,7 @@ fn carry_out(client: Client, request: wire.Request) -> Text {
     else => fail Refusal.unknown
   }
 
+  timekeeper.catch_up()
   state.change(event)
 }
 
