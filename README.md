@@ -72,7 +72,7 @@ Every change to the saved forecourt is a command, the passing of time or a resta
 - A sale begins only under an authorization, at the price that's posted when its first fuel flows, and keeps that price. It gains fuel only while its trigger is squeezed, and its end leaves the nozzle dead until it's hung up.
 - A finished sale stays as it is until the register sends `COLLECT` with that pump's address and its number, and the pump can't be authorized meanwhile.
 - A pump's totals start at zero, grow by exactly each sale as it finishes, and move in no other way.
-- The last 120 mL of a running sale come no faster than 3.6 L/min.
+- The last 120 mL before a sale's limit come no faster than 3.6 L/min.
 
 **Commands**
 - Only the register's `AUTH` for that pump makes an authorization, for the amount that it names. A posted price changes only by a `PRICE` for that pump (or `*`) and grade, to the price that it names.

@@ -45,8 +45,8 @@ pub fn flow(sale: Sale, notch: Notch, last_read: Pressures, actual: Pressures) -
     result.volume() > 0
   }
 
-  // **The landing.** The last 120 mL come no faster than 3.6 L/min.
-  claim if sale.room() <= 120 { result.volume() <= 6 }
+  // **The landing.** A tick that has any of the last 120 mL is no faster than 3.6 L/min.
+  claim if sale.room() - result.volume() < 120 { result.volume() <= 6 }
 
   // A grade that isn't a blend draws on one pipe alone.
   claim if sale.grade is :regular { result.high == 0 }

@@ -236,8 +236,10 @@ pub fn Pump.dispense(edit self, last_read: Pressures, actual: Pressures, stock: 
     result.volume() > 0 or @phase is :finished(_, :blend)
   }
 
-  // It lands gently, whatever the trigger says.
-  claim if old @phase is :fueling(sale) and sale.room() <= 120 { result.volume() <= 6 }
+  // It lands gently, whatever the trigger says, even in a sale's first tick.
+  claim if @phase is :fueling(sale) | :finished(sale, _) and sale.room() < 120 {
+    result.volume() <= 6
+  }
 
   // The price isn't fixed until fuel flows, and a sale that has reached its limit is over.
   claim if @phase is :fueling(sale) and old @phase is :authorized(_) { sale.volume() > 0 }
