@@ -106,7 +106,12 @@ pub fn Pump.total(self, grade: Grade) -> Total { @totals[Int(grade)] }
 pub fn Pump.is_locked(self, grade: Grade) -> Bool { @locked[Int(grade)] }
 
 // Sales are numbered from 1, so this is also the number of the one that finished last.
-pub fn Pump.finished_sales(self) -> Int { @totals.sum(total => total.sales) }
+pub fn Pump.finished_sales(self) -> Int {
+  // A sale of any grade takes a new number, so an old COLLECT can't match it.
+  claim result == Grade.all.sum(grade => @total(grade).sales)
+
+  @totals.sum(total => total.sales)
+}
 
 // ## The register
 
