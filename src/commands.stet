@@ -17,11 +17,11 @@ pub spec fn obeyed(request: Request, before: Forecourt, after: Forecourt) -> Boo
     and every i in 0..pump_count { pump_obeyed(request, i + 1, before.pumps[i], after.pumps[i]) }
 }
 
-pub spec fn is_for(request: Request, address: Int) -> Bool {
+spec fn is_for(request: Request, address: Int) -> Bool {
   request.address.parse_digits(10) is some(number) and number == address
 }
 
-pub spec fn is_for_or_all(request: Request, address: Int) -> Bool {
+spec fn is_for_or_all(request: Request, address: Int) -> Bool {
   request.address == "*" or is_for(request, address)
 }
 
@@ -105,7 +105,7 @@ pub spec fn has_form(request: Request, command: Str, argument_count: Int) -> Boo
 }
 
 // Whether the register's request has to be accepted, on account of the pump at this address.
-pub spec fn is_valid_at(request: Request, address: Int, pump: Pump) -> Bool {
+spec fn is_valid_at(request: Request, address: Int, pump: Pump) -> Bool {
   (first, second) = (argument(request, 0) else 0, argument(request, 1) else 0)
   is_named = is_for(request, address)
   is_addressed = is_for_or_all(request, address)
@@ -123,8 +123,39 @@ pub spec fn is_valid_at(request: Request, address: Int, pump: Pump) -> Bool {
     or (has_form(request, "RESET", 0) and is_addressed)
 }
 
+pub spec fn must_accept(request: Request, forecourt: Forecourt) -> Bool {
+  any i in 0..pump_count { is_valid_at(request, i + 1, forecourt.pumps[i]) }
+}
+
+// A customer can't do the register's work.
+pub spec fn is_register_work(request: Request) -> Bool {
+  request.command is "AUTH" | "COLLECT" | "PRICE" | "STOP" | "RESET"
+}
+
+// What the forecourt is like once it has accepted the register's request.
+pub spec fn register_was_heard(request: Request, forecourt: Forecourt) -> Bool {
+  every i in 0..pump_count {
+    if is_for_or_all(request, i + 1) { took_effect(request, forecourt.pumps[i]) }
+  }
+}
+
+// What the forecourt is like once it has accepted the rig's request.
+pub spec fn rig_was_heard(request: Request, forecourt: Forecourt) -> Bool {
+  if request.command is "STOCK" | "PRESSURE" | "LEAK" {
+    return request.address == "*"
+      and was_set(
+        request,
+        if request.arguments[0] == "low" { forecourt.supply.low } else { forecourt.supply.high },
+      )
+  }
+
+  every i in 0..pump_count {
+    if is_for(request, i + 1) { was_worked(request, forecourt.pumps[i]) }
+  }
+}
+
 // What a pump is like once it has accepted the register's request.
-pub spec fn took_effect(request: Request, pump: Pump) -> Bool {
+spec fn took_effect(request: Request, pump: Pump) -> Bool {
   match request.command {
     "AUTH" => pump.phase is :authorized(limit) and argument(request, 0) == some(limit)
     "COLLECT" => pump.phase is :idle
@@ -140,7 +171,7 @@ pub spec fn took_effect(request: Request, pump: Pump) -> Bool {
 }
 
 // What a pump is like once it has accepted a customer's action. A spent nozzle ignores its trigger.
-pub spec fn was_worked(request: Request, pump: Pump) -> Bool {
+spec fn was_worked(request: Request, pump: Pump) -> Bool {
   match (request.command, pump.nozzle) {
     ("LIFT", :lifted(grade, none)) => argument(request, 0) == some(grade.octane)
     ("SQUEEZE", :lifted(_, some(notch))) => argument(request, 0) == some(notch)
@@ -151,7 +182,7 @@ pub spec fn was_worked(request: Request, pump: Pump) -> Bool {
 
 // What a pipe is like once the rig has set it up. A test that was running would have had a
 // different pipe for part of its time, so it starts over.
-pub spec fn was_set(request: Request, pipe: Pipe) -> Bool {
+spec fn was_set(request: Request, pipe: Pipe) -> Bool {
   pipe.idle_time() == 0 and match request.command {
     "STOCK" => argument(request, 1) == some(pipe.stock)
     "PRESSURE" => argument(request, 1) == some(pipe.head)

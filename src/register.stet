@@ -1,6 +1,6 @@
 // The register's commands. README.md lists them.
 import ./commands
-import ./forecourts { Forecourt, pump_count }
+import ./forecourts { Forecourt }
 import ./fuels { Grade }
 import ./money { Limit, Price }
 import ./pumps { Pump }
@@ -52,15 +52,8 @@ pub fn run(edit forecourt: Forecourt, request: Request) -> Text {
     forecourt == old forecourt
   }
 
-  claim every i in 0..pump_count {
-    if commands.is_valid_at(request, i + 1, old forecourt.pumps[i]) { succeeds }
-  }
-
-  claim every i in 0..pump_count {
-    if succeeds and commands.is_for_or_all(request, i + 1) {
-      commands.took_effect(request, forecourt.pumps[i])
-    }
-  }
+  claim if commands.must_accept(request, old forecourt) { succeeds }
+  claim if succeeds { commands.register_was_heard(request, forecourt) }
 
   match request.command {
     "AUTH" => {

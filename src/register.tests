@@ -1,3 +1,5 @@
+import ./forecourts { pump_count }
+
 // Returns the answer, or "ERR" and the reason.
 fn Forecourt.ask(edit self, line: Str) -> Text {
   {

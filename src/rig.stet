@@ -1,7 +1,7 @@
 // The test rig's commands, which play the customers and the world. README.md lists them.
 import ./blender { Notch }
 import ./commands
-import ./forecourts { Forecourt, pump_count }
+import ./forecourts { Forecourt }
 import ./fuels { Fuel, Pressure }
 import ./pipes { Leak, Stock }
 import ./refusal { Refusal }
@@ -21,21 +21,8 @@ pub fn run(edit forecourt: Forecourt, request: Request) {
     forecourt == old forecourt
   }
 
-  claim every i in 0..pump_count {
-    if succeeds and commands.is_for(request, i + 1) {
-      commands.was_worked(request, forecourt.pumps[i])
-    }
-  }
-
-  claim if succeeds and request.command is "STOCK" | "PRESSURE" | "LEAK" {
-    commands.was_set(
-      request,
-      if request.arguments[0] == "low" { forecourt.supply.low } else { forecourt.supply.high },
-    )
-  }
-
-  // A customer can't do the register's work.
-  claim if request.command is "AUTH" | "COLLECT" | "PRICE" | "STOP" | "RESET" { fails }
+  claim if succeeds { commands.rig_was_heard(request, forecourt) }
+  claim if commands.is_register_work(request) { fails }
 
   match request.command {
     "LIFT" => {

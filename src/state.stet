@@ -37,11 +37,17 @@ pub fn change(event: Event) -> Text {
 fn apply(edit forecourt: Forecourt, event: Event) -> Text {
   claim if succeeds {
     match event {
-      :register(request) | :rig(request) => commands.obeyed(request, old forecourt, forecourt)
+      :register(request) => commands.obeyed(request, old forecourt, forecourt)
+        and commands.register_was_heard(request, forecourt)
+      :rig(request) => commands.obeyed(request, old forecourt, forecourt)
+        and commands.rig_was_heard(request, forecourt)
+        and not commands.is_register_work(request)
       :ticks(count) => changes.time_passed(old forecourt, forecourt, max(count, 0))
       :restart => changes.restarted(old forecourt, forecourt)
     }
   }
+
+  claim if event is :register(request) and commands.must_accept(request, old forecourt) { succeeds }
 
   match event {
     :register(request) => return register.run(edit forecourt, request)
