@@ -83,7 +83,7 @@ pub fn Forecourt.advance(edit self, ticks: Int) {
   claim time_passed(old self, self, max(ticks, 0))
 
   // In real time, a panic here would end the server. A lifetime total would have to pass 2^63.
-  claim never panics except [Pump.end_sale]
+  claim never panics except [pumps.Total.count]
 
   for done in 0..ticks {
     // The ticks so far make one spell of time, and the lemma joins the next tick to it.

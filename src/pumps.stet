@@ -25,6 +25,13 @@ pub type Nozzle = hung | lifted(grade: Grade, trigger: Notch?) | spent
 // All the sales of one grade that a pump has ever finished.
 pub data Total { sales: Int = 0, volume: Int = 0, amount: Int = 0 }
 
+// It only adds, so that the claims against panics can allow its overflow and nothing else.
+fn Total.count(edit self, volume: Int, amount: Int) {
+  @sales += 1
+  @volume += volume
+  @amount += amount
+}
+
 pub type Pump {
   pub readonly phase: Phase = :idle,
   pub readonly nozzle: Nozzle = :hung,
@@ -297,10 +304,7 @@ pub spec fn Pump.is_asking_for(self, fuel: Fuel) -> Bool {
 // Ends the running sale, if there is one.
 pub fn Pump.end_sale(edit self, ending: Ending) {
   :fueling(sale) = @phase else return
-  edit total = @totals[Int(sale.grade)]
-  total.sales += 1
-  total.volume += sale.volume()
-  total.amount += sale.amount()
+  @totals[Int(sale.grade)].count(sale.volume(), sale.amount())
   @phase = :finished(sale, ending)
   @nozzle = :spent
 }

@@ -5,6 +5,7 @@ import server/store
 import ./changes
 import ./commands
 import ./forecourts { Forecourt }
+import ./pumps
 import ./register
 import ./rig
 import ./wire { Request }
@@ -48,6 +49,9 @@ fn apply(edit forecourt: Forecourt, event: Event) -> Text {
   }
 
   claim if event is :register(request) and commands.must_accept(request, old forecourt) { succeeds }
+
+  // A lifetime total, or the sum that numbers a pump's sales, would have to pass 2^63.
+  claim never panics except [pumps.Total.count, prelude.Slice.sum]
 
   match event {
     :register(request) => return register.run(edit forecourt, request)
