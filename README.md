@@ -23,7 +23,7 @@ This sells $20 of 89 octane, from bash in another terminal:
     register '1 TOTALS 89'  # 1 OK sales=1 volume=11772 amount=2000
 
 ## The protocol
-A request is one line: an address, a command and its arguments. The address is a pump from 1 to 32 (`N` below), or `*` for the forecourt. Each gets one line in reply, in order, which is the address and then `OK …` or `ERR reason`. Volumes are in millilitres, amounts in cents, and prices in tenths of a cent a litre.
+A request is one line: an address, a command and its arguments. The address is a pump from 1 to 32 (`N` below), or `*` for the forecourt. Each gets one line in reply, in order, which is the address and then `OK …` or `ERR reason`. You may send several together, and each is answered before the next is begun. Volumes are in millilitres, amounts in cents, and prices in tenths of a cent a litre.
 
 | The register sends | What it does |
 |-|-|
@@ -98,6 +98,7 @@ Every change to the saved forecourt is a command, the passing of time or a resta
 
 ## What's only tested
 - That sales reach their limits or are stopped while the pressures change, and that the controller holds a blend on a busy forecourt.
-- The protocol: splitting a line, the reason for each refusal, that valid rig commands are accepted, the limits on a connection, and that every reply prints the right pump's numbers.
-- That the server applies a restart as it starts, and that the real clock ticks on time.
-- Clients that race, and that sales and totals survive crashes, power failures and a full disk.
+- The flow that each notch gives, and how the customers lower the pressure.
+- The protocol: splitting a line, that each port takes just its own commands, the reason for each refusal or grade that's off sale, that valid rig commands are accepted, the limits on a connection, and that every reply prints the right pump's numbers.
+- That the server applies a restart as it starts, that the real clock ticks on time, and that a command takes effect between its request and its reply.
+- Clients that race, that sales and totals survive crashes, power failures and a full disk, and that a crash loses the reply to at most one change on each connection.
