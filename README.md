@@ -90,7 +90,7 @@ Every change to the saved forecourt is a command, the passing of time or a resta
 - No leak test is running while a nozzle is up, even between ticks. A lifted nozzle starts the wait over.
 - A pipe that can be tested is tested from the 10th idle second to the 16th. Only a whole test changes its verdict, which fails exactly the leaks of 190 mL a minute or more. No sale gains fuel from a pipe that has failed.
 
-**Where the proofs stop.** They begin with a request that's already split into words, and end with the forecourt that's handed to the store. They trust the store to save a change whole or not at all. They're about changes that finish, and no change panics unless a lifetime total or a sale's number overflows 64 bits.
+**Where the proofs stop.** They begin with a request that's been split into words and passed to that function, and end with the forecourt that's handed to the store. They trust the store to save a change whole or not at all. They're about changes that finish, and no change panics unless a lifetime total or a sale's number overflows 64 bits.
 
 ## What's checked as it runs
 - Each tick's fuel, against the tolerance.

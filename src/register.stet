@@ -54,6 +54,7 @@ pub fn run(edit forecourt: Forecourt, request: Request) -> Text {
 
   claim if commands.must_accept(request, old forecourt) { succeeds }
   claim if succeeds { commands.register_was_heard(request, forecourt) }
+  claim if succeeds { can_run(request.command) }
 
   match request.command {
     "AUTH" => {

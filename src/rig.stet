@@ -23,6 +23,7 @@ pub fn run(edit forecourt: Forecourt, request: Request) {
 
   claim if succeeds { commands.rig_was_heard(request, forecourt) }
   claim if commands.is_register_work(request) { fails }
+  claim if succeeds { can_run(request.command) }
 
   match request.command {
     "LIFT" => {
