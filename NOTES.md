@@ -1,27 +1,31 @@
 # Notes
 
 ## Open questions
-SPEC.md is a brief, so these were decided here. The owner may want them otherwise.
-- **Which protocol?** None is named, so it's a line protocol of our own, and not a maker's or IFSF. The register and the tests have a port each.
-- **Do lifetime totals outlive the process?** Yes. Everything is saved, and a restart acts like a power cut. A test that wants a new forecourt uses a new data folder.
-- **What's the tolerance?** A blend's high-octane fuel stays within 25 mL of its exact share all through the sale, which is 0.1% of a 25 L fill. For a sale of a few spoonfuls that's a large part.
-- **What if a pipe loses its pressure just short of the limit?** The blend lands on its other fuel if that stays within tolerance, and is stopped otherwise. So a blend of up to 75 mL may be all of one fuel.
-- **Who is idle?** A pump whose nozzle is hung up. An unused authorization or an uncollected sale doesn't hold up a leak test, since either can be forgotten for hours. But one nozzle that's left up puts off every test, so a leak goes unfound, or a mended pipe stays shut. A time limit on an unused nozzle would end that.
-- **What follows a failed leak test?** The pipe is shut, and the grades that need it are off sale until it passes one.
-- **What about a pipe that's too weak to test?** Under 100 kPa it keeps its last verdict, so it may go on selling with any leak. It could be taken off sale instead.
-- **What if the reply to a `COLLECT` is lost?** The sale is gone, and a repeat gets `ERR collected`, so a register has to record it from the poll first. A pump could instead keep its last sale and return it again.
-- **Does an unused authorization expire?** No, and a hang-up doesn't end it. So whoever comes next gets a prepayment that was left behind, unless the register sends `STOP`.
+None.
 
 ## Rules that must always hold
-1. I'm never charged more than was authorized, and if I keep squeezing I land on exactly that amount.
-2. I pay the price that was posted when my fuel began to flow, for the fuel that I got.
+1. I'm never charged more than was authorized. If I keep squeezing I land on exactly that amount, or on exactly my preset if that comes first.
+2. I pay the price that was posted when my fuel began to flow, less my own discount and nobody else's, for the fuel that I got.
 3. A finished sale waits, unchanged, until the register collects it. It's collected once, and the pump sells nothing meanwhile.
 4. The sales add up exactly to the lifetime totals, even across a crash.
 5. I never get a blend that's out of tolerance. The pump stops first.
 6. Trouble with one fuel or one blend leaves the other grades on sale.
 7. A leak test never runs while anyone has a nozzle up, and a pipe that failed one gives no fuel.
+8. I never get fuel outside my authorization's terms: none past its preset, none of a grade that it bars, and none if it has expired.
 
 ## Other rules
+- The protocol is a line protocol of our own, and not a maker's or IFSF. The register and the tests have a port each.
+- Lifetime totals outlive the process. Everything is saved, and a restart acts like a power cut.
+- The tolerance is 25 mL of high-octane fuel, all through the sale and under any terms. That's 0.1% of a 25 L fill, and a large part of a few spoonfuls.
+- If a pipe loses its pressure just short of the limit or the preset, a blend lands on its other fuel if that stays within tolerance, and is stopped otherwise. So a blend of up to 75 mL may be all of one fuel.
+- A pump is idle when its nozzle is hung up. An unused authorization or an uncollected sale doesn't hold up a leak test. One nozzle that's left up puts off every test, with no time limit, so a leak goes unfound or a mended pipe stays shut.
+- A pipe that fails a leak test is shut, and the grades that need it are off sale until it passes one.
+- A pipe under 100 kPa keeps its last verdict, so it may go on selling with any leak.
+- If the reply to a `COLLECT` is lost, the sale is gone, and a repeat gets `ERR collected`.
+- An unused authorization expires only if it was given `expires=`. Otherwise whoever comes next gets it, unless the register sends `STOP`.
+- An expiry counts the forecourt's ticks of 100 ms. It runs on whatever keeps the fuel from flowing, such as a barred grade, a grade that's off sale or a dead pipe. It stands still while the server is down or can't save. With the real clock, the first tick may come at once, so it can fall up to 100 ms early.
+- A term's name is in lower case, and its numbers are written like any other argument's: digits alone, with leading zeros allowed.
+- `grades=` is shown whenever it was given, even if it names all four.
 - After a sale ends, its nozzle gives nothing until it's hung up and lifted again, even if the pump has been authorized anew.
 - Hanging up before any fuel has flowed keeps the authorization, so the customer can choose another grade. An unused one leaves no sale.
 - A customer may choose a grade that's off sale, and the pump may be authorized. Nothing flows until the grade is back.
