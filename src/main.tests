@@ -2,7 +2,7 @@
 import tasks
 import server/scenarios {
   checkpoint, connect_to, power_loss, send_sigterm, set_disk_fault, start, wait, write_bytes,
-  write_bytes_until,
+  write_bytes_until, write_file,
 }
 
 with scenarios
@@ -377,6 +377,36 @@ test "a power failure ends a running sale, and keeps held sales and unused autho
     expect send("after", "2 POLL") == held
     expect send("after", "3 POLL") == "3 OK authorized nozzle=down limit=700"
     expect field(send("after", "1 TOTALS 89"), "volume") == field(running, "volume")
+  })
+}
+
+// The data folder of a build whose authorizations were only an amount. Pump 1 was authorized, pump
+// 2 held a sale, and pump 3 was fueling.
+const data_before_terms = embed "../test/before_terms/"
+
+test "data that was saved before authorizations had terms still opens" {
+  with_server(() => {
+    send_sigterm()
+    for (name, contents) in data_before_terms { write_file("data/{name}", contents) }
+    start([])
+    connect_to("rig", 9000)
+
+    expect register("2 COLLECT 1")
+      == "2 OK sale=1 grade=93 price=1899 limit=100 volume=527 amount=100 low=0 high=527 end=limit"
+    expect register("3 POLL")
+      .ends_with("price=1699 limit=5000 volume=6594 amount=1120 low=4396 high=2198 end=power")
+    expect register("3 TOTALS 89") == "3 OK sales=1 volume=6594 amount=1120"
+
+    expect rig("* ADVANCE 3600000") == "* OK"
+    expect register("1 POLL") == "1 OK authorized nozzle=down limit=700"
+    for request in ["1 LIFT 93", "1 SQUEEZE 3", "* ADVANCE 60000"] {
+      expect rig(request).ends_with(" OK")
+    }
+
+    power_loss()
+    start([])
+    expect send("after", "1 COLLECT 1")
+      == "1 OK sale=1 grade=93 price=1899 limit=700 volume=3686 amount=700 low=0 high=3686 end=limit"
   })
 }
 

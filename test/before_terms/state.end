@@ -1,0 +1,2 @@
+
+3937506660 15204 13 2 3404
