@@ -1,3 +1,6 @@
+import ./authorizations { Authorization }
+
+const twenty_dollars = Authorization { limit: 2000 }
 const full_pressure = Pressures { low: 300, high: 300 }
 
 // Runs one tick at the last notch, and returns what flowed.
@@ -8,15 +11,18 @@ fn step(edit sale: Sale, last_read: Pressures, actual: Pressures) -> Mix {
 }
 
 test "each notch adds a third of full flow, split by the grade's recipe" {
-  expect flow(Sale(:regular, 1599, 2000), 1, full_pressure, full_pressure) == Mix { low: 22 }
-  expect flow(Sale(:premium, 1599, 2000), 2, full_pressure, full_pressure) == Mix { high: 44 }
-  expect flow(Sale(:midgrade, 1599, 2000), 3, full_pressure, full_pressure)
+  expect flow(Sale(:regular, 1599, twenty_dollars), 1, full_pressure, full_pressure)
+    == Mix { low: 22 }
+  expect flow(Sale(:premium, 1599, twenty_dollars), 2, full_pressure, full_pressure)
+    == Mix { high: 44 }
+  expect flow(Sale(:midgrade, 1599, twenty_dollars), 3, full_pressure, full_pressure)
     == Mix { low: 44, high: 22 }
-  expect flow(Sale(:plus, 1599, 2000), 3, full_pressure, full_pressure) == Mix { low: 22, high: 44 }
+  expect flow(Sale(:plus, 1599, twenty_dollars), 3, full_pressure, full_pressure)
+    == Mix { low: 22, high: 44 }
 }
 
 test "a fall in pressure leaves the blend lean, and the next tick makes it up" {
-  var sale = Sale(:midgrade, 1599, 2000)
+  var sale = Sale(:midgrade, 1599, twenty_dollars)
   fallen = Pressures { low: 300, high: 150 }
   expect step(edit sale, full_pressure, fallen) == Mix { low: 44, high: 11 }
   expect step(edit sale, fallen, fallen) == Mix { low: 37, high: 29 }
@@ -26,12 +32,13 @@ test "a fall in pressure leaves the blend lean, and the next tick makes it up" {
 
 test "a rise in pressure passes no more than the dose" {
   weak = Pressures { low: 200, high: 200 }
-  expect flow(Sale(:plus, 1599, 2000), 3, weak, full_pressure) == Mix { low: 22, high: 44 }
+  expect flow(Sale(:plus, 1599, twenty_dollars), 3, weak, full_pressure)
+    == Mix { low: 22, high: 44 }
 }
 
 test "when one fuel is weak, the other is throttled to keep the ratio" {
   weak = Pressures { low: 300, high: 30 }
-  expect flow(Sale(:midgrade, 1599, 2000), 3, weak, weak) == Mix { low: 20, high: 10 }
+  expect flow(Sale(:midgrade, 1599, twenty_dollars), 3, weak, weak) == Mix { low: 20, high: 10 }
 }
 
 type SmallLimit = Int where 1 <= it <= 3_000
@@ -42,7 +49,7 @@ test "a sale only ever slows down, and lands on its limit" (
   price: PumpPrice,
   limit: SmallLimit,
 ) {
-  var sale = Sale(grade, price, limit), previous = 66
+  var sale = Sale(grade, price, Authorization { limit }), previous = 66
   while sale.room() > 0 {
     volume = step(edit sale, full_pressure, full_pressure).volume()
     expect 1 <= volume <= previous

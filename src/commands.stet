@@ -51,8 +51,8 @@ pub spec fn pump_obeyed(request: Request, address: Int, before: Pump, after: Pum
 spec fn may_change_phase(request: Request, address: Int, before: Pump, after: Pump) -> Bool {
   (command, is_named) = (request.command, is_for(request, address))
   match (before.phase, after.phase) {
-    (:idle, :authorized(limit)) =>
-      command == "AUTH" and is_named and argument(request, 0) == some(limit)
+    (:idle, :authorized(terms)) =>
+      command == "AUTH" and is_named and argument(request, 0) == some(terms.limit)
     (:authorized(_), :idle) => command == "STOP"
     (:fueling(earlier), :finished(sale, :stop)) => command == "STOP" and sale == earlier
     (:fueling(earlier), :finished(sale, :hangup)) =>
@@ -157,7 +157,7 @@ pub spec fn rig_was_heard(request: Request, forecourt: Forecourt) -> Bool {
 // What a pump is like once it has accepted the register's request.
 spec fn took_effect(request: Request, pump: Pump) -> Bool {
   match request.command {
-    "AUTH" => pump.phase is :authorized(limit) and argument(request, 0) == some(limit)
+    "AUTH" => pump.phase is :authorized(terms) and argument(request, 0) == some(terms.limit)
     "COLLECT" => pump.phase is :idle
     "PRICE" => every grade: Grade {
       if argument(request, 0) == some(grade.octane) {

@@ -1,8 +1,9 @@
+import ./authorizations { Authorization }
 import ./money { Limit }
 import ./sales { Sale }
 
 fn Forecourt.start(edit self, address: Address, grade: Grade, limit: Limit = 999_999) {
-  @pump(address).authorize(limit)
+  @pump(address).authorize(Authorization { limit })
   @lift(address, grade)
   @pump(address).set_trigger(3)
 }
@@ -184,7 +185,7 @@ test "a customer cuts a leak test short and is served, and it starts over when t
 
   // Neither the uncollected sale nor an unused authorization holds it up.
   forecourt.pump(1).hang_up()
-  forecourt.pump(2).authorize(500)
+  forecourt.pump(2).authorize(Authorization { limit: 500 })
   forecourt.advance(160)
   expect forecourt.grades_on_sale(2) == [93]
 }

@@ -1,9 +1,10 @@
 // One dispenser, from an authorization to the collection of its sale. Other modules can't write its
 // fields, so the claims on Pump cover everything that can happen to it.
 import server/store
+import ./authorizations { Authorization }
 import ./blender { Notch, Valves }
 import ./fuels { Fuel, Grade, Mix, PerGrade, Pressures }
-import ./money { Limit, Price }
+import ./money { Price }
 import ./refusal { Refusal }
 import ./sales { Sale }
 
@@ -16,7 +17,7 @@ pub type Ending =
   | supply  // A tank that it needs ran dry.
   | power   // The server restarted.
 
-pub type Phase = idle | authorized(Limit) | fueling(Sale) | finished(Sale, Ending)
+pub type Phase = idle | authorized(Authorization) | fueling(Sale) | finished(Sale, Ending)
 
 // A nozzle is spent from the end of its sale until it's hung up, so that the next customer's
 // authorization can't run into this one's car.
@@ -71,9 +72,9 @@ pub Pump is store.Row
 pub spec fn keeps_terms(before: Pump, after: Pump) -> Bool {
   match (before.phase, after.phase) {
     (:idle, :fueling(_) | :finished(_, _)) => false
-    (:authorized(limit), :authorized(later)) => later == limit
-    (:authorized(limit), :fueling(sale) | :finished(sale, _)) =>
-      sale.limit == limit and sale.price == before.prices[Int(sale.grade)]
+    (:authorized(terms), :authorized(later)) => later == terms
+    (:authorized(terms), :fueling(sale) | :finished(sale, _)) =>
+      sale.limit == terms.limit and sale.price == before.prices[Int(sale.grade)]
     (:fueling(earlier), :fueling(sale) | :finished(sale, _)) => sale.limit == earlier.limit
       and sale.price == earlier.price
       and sale.grade == earlier.grade
@@ -130,12 +131,12 @@ pub fn Pump.set_price(edit self, grade: Grade, price: Price) {
   @prices[Int(grade)] = price
 }
 
-pub fn Pump.authorize(edit self, limit: Limit) {
+pub fn Pump.authorize(edit self, terms: Authorization) {
   claim succeeds == (old @phase is :idle)
-  claim if succeeds { @phase == :authorized(limit) }
+  claim if succeeds { @phase == :authorized(terms) }
 
   if @phase is not :idle { fail Refusal.busy }
-  @phase = :authorized(limit)
+  @phase = :authorized(terms)
 }
 
 // Withdraws an unused authorization, or ends a running sale.
@@ -203,7 +204,7 @@ fn Pump.demand(self) -> (Sale, Notch)? {
   :lifted(grade, some(notch)) = @nozzle else return none
   if @is_locked(grade) { return none }
   match @phase {
-    :authorized(limit) => (Sale(grade, @price(grade), limit), notch)
+    :authorized(terms) => (Sale(grade, @price(grade), terms), notch)
     :fueling(sale) => (sale, notch)
     :idle | :finished(_, _) => none
   }

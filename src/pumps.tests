@@ -1,3 +1,5 @@
+import ./money { Limit }
+
 const full_pressure = Pressures { low: 300, high: 300 }
 const no_high_pressure = Pressures { low: 300, high: 0 }
 const plenty = Mix { low: 1_000_000, high: 1_000_000 }
@@ -7,7 +9,7 @@ fn Pump.run(edit self, ticks: Int, pressures: Pressures = full_pressure) {
 }
 
 fn Pump.start(edit self, grade: Grade, limit: Limit) {
-  @authorize(limit)
+  @authorize(Authorization { limit })
   @lift(grade)
   @set_trigger(3)
 }
@@ -25,9 +27,9 @@ test "fuel needs an authorization, a nozzle and a trigger" {
   expect pump.phase is :idle
 
   pump.set_trigger(none)
-  pump.authorize(2000)
+  pump.authorize(Authorization { limit: 2000 })
   pump.run(5)
-  expect pump.phase is :authorized(2000)
+  expect pump.phase is :authorized(Authorization { limit: 2000 })
 
   pump.set_trigger(3)
   pump.run(5)
@@ -53,7 +55,7 @@ test "a sale is held until it's collected by its number, once" {
   expect pump.collect(1) fails :nosale
   pump.hang_up()
   expect pump.phase is :finished(_, :hangup)
-  expect pump.authorize(500) fails :busy
+  expect pump.authorize(Authorization { limit: 500 }) fails :busy
   expect pump.collect(each(0, 2)) fails :nosale
   _ = pump.collect(1)
   expect pump.collect(1) fails :collected
@@ -69,17 +71,17 @@ test "the next authorization doesn't run into a nozzle that's still up" {
   pump.start(:regular, 100)
   pump.run(100)
   _ = pump.collect(1)
-  pump.authorize(500)
+  pump.authorize(Authorization { limit: 500 })
   pump.set_trigger(3)
   pump.run(10)
-  expect pump.phase is :authorized(500)
+  expect pump.phase is :authorized(Authorization { limit: 500 })
 }
 
 test "an unused authorization outlasts a hang-up, and a stop withdraws it without a sale" {
   var pump = Pump()
   pump.start(:regular, 100)
   pump.hang_up()
-  expect pump.phase is :authorized(100)
+  expect pump.phase is :authorized(Authorization { limit: 100 })
   pump.stop()
   expect pump.phase is :idle and pump.finished_sales() == 0
 }

@@ -1,4 +1,5 @@
 // The register's commands. README.md lists them.
+import ./authorizations { Authorization }
 import ./commands
 import ./forecourts { Forecourt }
 import ./fuels { Grade }
@@ -59,7 +60,7 @@ pub fn run(edit forecourt: Forecourt, request: Request) -> Text {
   match request.command {
     "AUTH" => {
       limit = Limit.of(wire.number(request.one_argument())) else fail Refusal.args
-      forecourt.pump(request.pump()).authorize(limit)
+      forecourt.pump(request.pump()).authorize(Authorization { limit })
     }
     "COLLECT" => {
       number = wire.number(request.one_argument())
@@ -101,7 +102,7 @@ fn status(pump: Pump) -> Text {
   match pump.phase {
     :idle if pump.nozzle is :lifted(_, _) => "calling {nozzle}{choice}"
     :idle => "idle {nozzle}"
-    :authorized(limit) => "authorized {nozzle}{choice} limit={limit}"
+    :authorized(terms) => "authorized {nozzle}{choice} limit={terms.limit}"
     :fueling(sale) => "fueling {nozzle} {describe(pump.finished_sales() + 1, sale)}"
     :finished(sale, ending) =>
       "finished {nozzle} {describe(pump.finished_sales(), sale)} end={ending.name}"

@@ -1,5 +1,6 @@
 // One customer's fuel, and what it costs. Other modules can't write a sale's fields.
 import server/store
+import ./authorizations { Authorization }
 import ./fuels { Grade, Mix, Volume }
 import ./money { Limit, Price }
 
@@ -17,7 +18,9 @@ pub type Sale {
 
 pub Sale is store.Row
 
-pub fn Sale.new(grade: Grade, price: Price, limit: Limit) -> Sale { Sale { grade, price, limit } }
+pub fn Sale.new(grade: Grade, price: Price, terms: Authorization) -> Sale {
+  Sale { grade, price, limit: terms.limit }
+}
 
 pub fn Sale.volume(self) -> Int { @fuel.volume() }
 
