@@ -2,7 +2,11 @@
 import server/store
 import ./money { Limit }
 
-pub data Authorization { limit: Limit }
+// The most fuel that a sale may have, in millilitres.
+pub type Preset = Int where 1 <= it <= 9_999_999
+
+// A term that wasn't given is none.
+pub data Authorization { limit: Limit, preset: Preset? = none }
 
 pub Authorization is store.Row {
   version = 2

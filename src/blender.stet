@@ -14,7 +14,7 @@ pub type Notch = Int where 1 <= it <= 3
 const flow_per_notch = 22  // So full flow is 39.6 L/min.
 const slow_flow = 6        // 3.6 L/min, below which the controller doesn't throttle.
 
-// Near its limit, a sale is slowed so that what's left would take this long.
+// Near its limit or its preset, a sale is slowed so that what's left would take this long.
 const landing_ticks = 20
 
 const wide_open = 1_000

@@ -60,3 +60,18 @@ test "a sale only ever slows down, and lands on its limit" (
   expect sale.amount() == limit
   expect (3 * sale.fuel.high - grade.high_thirds * sale.volume()).abs() <= 1
 }
+
+// At the highest price, so small a number of cents buys just as many millilitres.
+test "a sale lands on a preset tick for tick as it does on a limit" (
+  grade: Grade,
+  volume: SmallLimit,
+  pressures: Pressures,
+) {
+  var by_money = Sale(grade, 9999, Authorization { limit: volume })
+  var by_preset = Sale(grade, 1599, Authorization { limit: 999_999, preset: volume })
+  for _ in 0..volume {
+    mix = flow(by_money, 3, pressures, pressures)
+    expect flow(by_preset, 3, pressures, pressures) == mix
+    expect by_preset.add(mix) == by_money.add(mix)
+  }
+}

@@ -139,7 +139,7 @@ pub spec fn pump_ran(before: Pump, after: Pump, supply: Supply) -> Bool {
         and before.nozzle is :lifted(grade, _)
         and sale.grade == grade
         and match ending {
-          :limit => sale.amount() == sale.limit
+          :limit | :preset => pumps.has_landed(sale, ending)
           :blend => sale.grade.is_blend()
           // **Unaffected sales.** Only trouble with its own grade ends one.
           :supply => supply.obstacle(after, sale.grade) is not none

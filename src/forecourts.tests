@@ -97,6 +97,19 @@ test "a blend whose pipe gives nothing lands or is stopped, however near its lim
   }
 }
 
+test "a blend with a dead pipe lands on a preset only within tolerance" {
+  var forecourt = Forecourt {}
+  preset = each(75, 76)
+  forecourt.supply.high.set_head(0)
+  forecourt.pump(1).authorize(Authorization { limit: 5000, preset })
+  forecourt.lift(1, :midgrade)
+  forecourt.pump(1).set_trigger(3)
+  forecourt.advance(100)
+  expect forecourt.pump(1).phase
+    == :finished(forecourt.sale(1), if preset == 75 { :preset } else { :blend })
+  expect forecourt.sale(1).fuel == Mix { low: 75 }
+}
+
 type SmallVolume = Int where 1 <= it <= 60
 type WeakHead = Int where 0 <= it <= 24
 

@@ -147,6 +147,45 @@ test "a customer pauses, tops up gently and hangs up" {
   })
 }
 
+fn play(requests: [Str]) {
+  for request in requests { expect rig(request).ends_with(" OK") }
+}
+
+// A customer squeezes for a minute, and hangs up.
+fn fill(pump: Int, octane: Int) {
+  play(["{pump} LIFT {octane}", "{pump} SQUEEZE 3", "* ADVANCE 60000", "{pump} HANG"])
+}
+
+test "a preset gives the same volume of any grade" {
+  with_server(() => {
+    expect register("1 AUTH 5000 preset=10000") == "1 OK"
+    expect register("1 POLL") == "1 OK authorized nozzle=down limit=5000 preset=10000"
+    fill(1, 87)
+    expect register("1 COLLECT 1")
+      == "1 OK sale=1 grade=87 price=1599 limit=5000 preset=10000"
+        + " volume=10000 amount=1599 low=10000 high=0 end=preset"
+
+    expect register("1 AUTH 5000 preset=10000") == "1 OK"
+    fill(1, 91)
+    expect register("1 COLLECT 2")
+      .ends_with("volume=10000 amount=1799 low=3333 high=6667 end=preset")
+  })
+}
+
+test "a sale stops at its preset or its limit, whichever is first, and a tie goes to the limit" {
+  with_server(() => {
+    for index, (preset, ending) in [
+      (10_000, "volume=6254 amount=1000 low=6254 high=0 end=limit"),
+      (6254, "volume=6254 amount=1000 low=6254 high=0 end=limit"),
+      (6253, "volume=6253 amount=1000 low=6253 high=0 end=preset"),
+    ] {
+      expect register("2 AUTH 1000 preset={preset}") == "2 OK"
+      fill(2, 87)
+      expect register("2 COLLECT {index + 1}").ends_with("limit=1000 preset={preset} {ending}")
+    }
+  })
+}
+
 test "the rig sets a tank's stock and pressure" {
   with_server(() => {
     for request in ["* STOCK high 5000", "* PRESSURE high 120", "* ADVANCE 100"] {

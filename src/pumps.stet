@@ -11,6 +11,7 @@ import ./sales { Sale }
 // Why a sale ended.
 pub type Ending =
   | limit   // It reached the authorized amount.
+  | preset  // It reached the authorized volume first.
   | hangup  // The customer hung up the nozzle.
   | stop    // The register stopped it.
   | blend   // Its blend couldn't be held within tolerance.
@@ -67,15 +68,17 @@ pub type Pump {
 
 pub Pump is store.Row
 
-// **The terms.** A sale begins only under an authorization, with that limit and the price that's
-// posted then. It keeps both, and never loses fuel or disappears before it's finished.
+// **The terms.** A sale begins only under an authorization, with its limit and preset, and the
+// price that's posted then. It keeps them, and never loses fuel or disappears before it's finished.
 pub spec fn keeps_terms(before: Pump, after: Pump) -> Bool {
   match (before.phase, after.phase) {
     (:idle, :fueling(_) | :finished(_, _)) => false
     (:authorized(terms), :authorized(later)) => later == terms
-    (:authorized(terms), :fueling(sale) | :finished(sale, _)) =>
-      sale.limit == terms.limit and sale.price == before.prices[Int(sale.grade)]
+    (:authorized(terms), :fueling(sale) | :finished(sale, _)) => sale.limit == terms.limit
+      and sale.preset == terms.preset
+      and sale.price == before.prices[Int(sale.grade)]
     (:fueling(earlier), :fueling(sale) | :finished(sale, _)) => sale.limit == earlier.limit
+      and sale.preset == earlier.preset
       and sale.price == earlier.price
       and sale.grade == earlier.grade
       and sale.fuel.low >= earlier.fuel.low
@@ -254,11 +257,13 @@ pub fn Pump.dispense(edit self, last_read: Pressures, actual: Pressures, stock: 
     result.volume() <= 6
   }
 
-  // The price isn't fixed until fuel flows, and a sale that has reached its limit is over.
+  // The price isn't fixed until fuel flows, and a sale that has no more room is over.
   claim if @phase is :fueling(sale) and old @phase is :authorized(_) { sale.volume() > 0 }
   claim if @phase is :fueling(sale) and result.volume() > 0 { sale.room() > 0 }
-  claim if @phase is :finished(sale, :limit) and @phase != old @phase {
-    sale.amount() == sale.limit
+  claim if @phase is :finished(sale, ending)
+      and ending is :limit | :preset
+      and @phase != old @phase {
+    has_landed(sale, ending)
   }
 
   // **Failed blends.** It locks the blend that it had to stop, and no other grade.
@@ -287,8 +292,22 @@ pub fn Pump.dispense(edit self, last_read: Pressures, actual: Pressures, stock: 
     return Mix {}
   }
 
-  if sale.room() == 0 { @end_sale(:limit) }
+  if sale.room() == 0 {
+    @end_sale(if sale.stops_at_preset() { :preset } else { :limit })
+  }
+
   drawn
+}
+
+// **The landing.** A sale ends with `preset`, at exactly that volume, if that's less than its money
+// buys. Otherwise it ends with `limit`, and costs exactly that.
+pub spec fn has_landed(sale: Sale, ending: Ending) -> Bool {
+  paid_for = money.volume_for(sale.limit, sale.price)
+  if sale.preset is some(most) and most < paid_for {
+    ending is :preset and sale.volume() == most
+  } else {
+    ending is :limit and sale.volume() == paid_for and sale.amount() == sale.limit
+  }
 }
 
 spec fn metered(phase: Phase) -> Mix {

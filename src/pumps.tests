@@ -29,7 +29,7 @@ test "fuel needs an authorization, a nozzle and a trigger" {
   pump.set_trigger(none)
   pump.authorize(Authorization { limit: 2000 })
   pump.run(5)
-  expect pump.phase is :authorized(Authorization { limit: 2000 })
+  expect pump.phase == :authorized(Authorization { limit: 2000 })
 
   pump.set_trigger(3)
   pump.run(5)
@@ -74,14 +74,14 @@ test "the next authorization doesn't run into a nozzle that's still up" {
   pump.authorize(Authorization { limit: 500 })
   pump.set_trigger(3)
   pump.run(10)
-  expect pump.phase is :authorized(Authorization { limit: 500 })
+  expect pump.phase == :authorized(Authorization { limit: 500 })
 }
 
 test "an unused authorization outlasts a hang-up, and a stop withdraws it without a sale" {
   var pump = Pump()
   pump.start(:regular, 100)
   pump.hang_up()
-  expect pump.phase is :authorized(Authorization { limit: 100 })
+  expect pump.phase == :authorized(Authorization { limit: 100 })
   pump.stop()
   expect pump.phase is :idle and pump.finished_sales() == 0
 }

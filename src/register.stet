@@ -3,7 +3,7 @@ import ./authorizations { Authorization }
 import ./commands
 import ./forecourts { Forecourt }
 import ./fuels { Grade }
-import ./money { Limit, Price }
+import ./money { Price }
 import ./pumps { Pump }
 import ./refusal { Refusal }
 import ./sales { Sale }
@@ -59,8 +59,8 @@ pub fn run(edit forecourt: Forecourt, request: Request) -> Text {
 
   match request.command {
     "AUTH" => {
-      limit = Limit.of(wire.number(request.one_argument())) else fail Refusal.args
-      forecourt.pump(request.pump()).authorize(Authorization { limit })
+      terms = request.authorization()
+      forecourt.pump(request.pump()).authorize(terms)
     }
     "COLLECT" => {
       number = wire.number(request.one_argument())
@@ -102,16 +102,25 @@ fn status(pump: Pump) -> Text {
   match pump.phase {
     :idle if pump.nozzle is :lifted(_, _) => "calling {nozzle}{choice}"
     :idle => "idle {nozzle}"
-    :authorized(terms) => "authorized {nozzle}{choice} limit={terms.limit}"
+    :authorized(terms) => "authorized {nozzle}{choice} {describe_terms(terms)}"
     :fueling(sale) => "fueling {nozzle} {describe(pump.finished_sales() + 1, sale)}"
     :finished(sale, ending) =>
       "finished {nozzle} {describe(pump.finished_sales(), sale)} end={ending.name}"
   }
 }
 
+fn describe_terms(terms: Authorization) -> Text {
+  "limit={terms.limit}" + if_given("preset", terms.preset)
+}
+
 fn describe(number: Int, sale: Sale) -> Text {
   terms = "sale={number} grade={sale.grade.octane} price={sale.price} limit={sale.limit}"
+    + if_given("preset", sale.preset)
   "{terms} volume={sale.volume()} amount={sale.amount()} low={sale.fuel.low} high={sale.fuel.high}"
+}
+
+fn if_given<T: Shown>(name: Str, term: T?) -> Text {
+  if term is some(value) { " {name}={value}" } else { "" }
 }
 
 fn for_each_grade(value: fn(Grade) -> Text) -> Text {

@@ -123,3 +123,36 @@ test "a refused request is told why, and changes nothing" {
     expect forecourt == before
   }
 }
+
+test "a bad term is refused, even at a busy pump, and changes nothing" {
+  var forecourt = Forecourt {}
+  expect forecourt.ask("7 AUTH 1000") == ""
+  forecourt.serve_customer(7, :regular, 600)
+  expect forecourt.ask("8 AUTH 1000 preset=9999999") == ""
+  before = forecourt
+  for terms in [
+    "preset=0",
+    "preset=10000000",
+    "preset=",
+    "preset",
+    "preset=5 preset=5",
+    "preset=+5",
+    "preset=5=5",
+    "preset=99999999999999999999",
+    "PRESET=5",
+    "=5",
+    "=",
+    "5",
+    "colour=red",
+    "preset=5 colour=red",
+  ] {
+    for pump in [7, 8, 9] {
+      expect forecourt.ask("{pump} AUTH 1000 {terms}") == "ERR args"
+    }
+  }
+
+  expect forecourt.ask("9 AUTH preset=5000") == "ERR args"
+  expect forecourt.ask("9 AUTH preset=5000 1000") == "ERR args"
+  expect forecourt.ask("7 AUTH 1000 preset=1") == "ERR busy"
+  expect forecourt == before
+}

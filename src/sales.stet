@@ -1,6 +1,6 @@
 // One customer's fuel, and what it costs. Other modules can't write a sale's fields.
 import server/store
-import ./authorizations { Authorization }
+import ./authorizations { Authorization, Preset }
 import ./fuels { Grade, Mix, Volume }
 import ./money { Limit, Price }
 
@@ -12,23 +12,26 @@ pub type Sale {
   pub readonly price: Price,
   pub readonly limit: Limit,
   pub readonly fuel: Mix = Mix {},
+  pub readonly preset: Preset? = none,
 }
   claim @fuel.volume() <= money.volume_for(@limit, @price)
+  claim if @preset is some(most) { @fuel.volume() <= most }
   claim is_within_tolerance(@grade, @fuel)
 
 pub Sale is store.Row
 
 pub fn Sale.new(grade: Grade, price: Price, terms: Authorization) -> Sale {
-  Sale { grade, price, limit: terms.limit }
+  Sale { grade, price, limit: terms.limit, preset: terms.preset }
 }
 
 pub fn Sale.volume(self) -> Int { @fuel.volume() }
 
 // What the customer owes, in cents.
 pub fn Sale.amount(self) -> Int {
-  // **The limit.** No sale costs more than was authorized, and one that's full costs exactly that.
+  // **The limit.** No sale costs more than was authorized, and one that's full costs exactly that,
+  // unless it was filled to its preset.
   claim 0 <= result <= @limit
-  claim if @room() == 0 { result == @limit }
+  claim if @room() == 0 and not @stops_at_preset() { result == @limit }
 
   // It's within half a cent of what the fuel is worth.
   claim (result * 10_000 - (@fuel.low + @fuel.high) * @price).abs() <= 5_000
@@ -36,14 +39,23 @@ pub fn Sale.amount(self) -> Int {
   money.charge(@volume(), @price)
 }
 
-// How much more fuel the authorization pays for.
-pub fn Sale.room(self) -> Volume { money.volume_for(@limit, @price) - @volume() }
+// Whether its preset comes before its limit. A tie goes to the limit.
+pub fn Sale.stops_at_preset(self) -> Bool {
+  @preset is some(most) and most < money.volume_for(@limit, @price)
+}
+
+// How much more fuel the authorization allows.
+pub fn Sale.room(self) -> Volume {
+  paid_for = money.volume_for(@limit, @price)
+  min(paid_for, @preset else paid_for) - @volume()
+}
 
 // Adds fuel to the sale. Returns false, and adds none, if that would take it out of tolerance.
 pub fn Sale.add(edit self, mix: Mix) -> Bool {
   proved require mix.volume() <= @room()
 
   claim @grade == old @grade and @price == old @price and @limit == old @limit
+  claim @preset == old @preset
   claim if result {
     @fuel.low == old @fuel.low + mix.low and @fuel.high == old @fuel.high + mix.high
   } else {

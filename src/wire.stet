@@ -1,6 +1,8 @@
 // The parts of a request, which is a line of words: an address, a command and its arguments.
+import ./authorizations { Authorization, Preset }
 import ./forecourts { Address }
 import ./fuels { Fuel, Grade }
+import ./money { Limit }
 import ./refusal { Refusal }
 
 // The address of the whole forecourt.
@@ -38,6 +40,23 @@ pub fn Request.one_argument(self) -> Str {
 pub fn Request.two_arguments(self) -> (Str, Str) {
   [first, second] = @arguments[..] else fail Refusal.args
   (first, second)
+}
+
+// Reads an amount, and the terms that follow it. Each is `name=value`, and may come once.
+pub fn Request.authorization(self) -> Authorization {
+  [cents, ..] = @arguments[..] else fail Refusal.args
+  var terms = Authorization { limit: Limit.of(number(cents)) else fail Refusal.args }
+  for word in @arguments[1..] { add_term(edit terms, word) }
+  terms
+}
+
+fn add_term(edit terms: Authorization, word: Str) {
+  (name, some(value)) = word.cut('=') else fail Refusal.args
+  match name {
+    "preset" if terms.preset is none =>
+      terms.preset = Preset.of(number(value)) else fail Refusal.args
+    else => fail Refusal.args
+  }
 }
 
 pub fn number(word: Str) -> Int { word.parse_digits(10) else fail Refusal.args }
