@@ -156,9 +156,8 @@ spec fn meter_stood_still(before: Pump, after: Pump) -> Bool {
 // gets fuel if their own grade is on sale and can flow, unless their blend has to be stopped.
 pub spec fn was_served(before: Pump, after: Pump, supply: Supply) -> Bool {
   :lifted(grade, some(_)) = before.nozzle else return true
-  is_owed = before.phase is :authorized(_) or (before.phase is :fueling(sale) and sale.room() > 0)
   can_flow = Pressures { low: supply.low.pressure, high: supply.high.pressure }.can_feed(grade)
-  if is_owed and can_flow and supply.obstacle(before, grade) is none {
+  if pumps.is_owed(before.phase, grade) and can_flow and supply.obstacle(before, grade) is none {
     not meter_stood_still(before, after) or after.phase is :finished(_, :blend)
   } else {
     true

@@ -134,6 +134,25 @@ test "on weak pipes and a busy forecourt, a sale ends if any of its fuels can fl
   }
 }
 
+test "a barred grade is like no authorization, to the pipes, a leak and the other customers" {
+  grade = each(Grade.all)
+  var unauthorized = Forecourt {}
+  for fuel in Fuel.all { unauthorized.supply.pipe(fuel).set_leak(6_000) }
+  if each(false, true) { unauthorized.start(2, :plus) }
+  unauthorized.lift(1, grade)
+  unauthorized.pump(1).set_trigger(3)
+
+  var allowed = [true; 4], barred = copy unauthorized
+  allowed[Int(grade)] = false
+  terms = Authorization { limit: 1000, grades: allowed }
+  barred.pump(1).authorize(terms)
+  barred.advance(50)
+  unauthorized.advance(50)
+
+  unauthorized.pump(1).authorize(terms)
+  expect barred == unauthorized
+}
+
 test "a tank that runs dry ends the sales that need it, and no others" {
   var forecourt = Forecourt {}
   forecourt.supply.high.set_stock(1000)

@@ -186,6 +186,22 @@ test "a sale stops at its preset or its limit, whichever is first, and a tie goe
   })
 }
 
+test "a barred grade gives nothing, and the customer can choose again" {
+  with_server(() => {
+    play(["5 LIFT 93", "5 SQUEEZE 3"])
+    expect register("5 AUTH 1000 grades=89,87") == "5 OK"
+    play(["* ADVANCE 5000"])
+    expect register("5 POLL") == "5 OK authorized nozzle=up grade=93 limit=1000 grades=87,89"
+    expect field(register("* TANK high"), "pressure") == 300
+    expect register("5 GRADES") == "5 OK 87=ok 89=ok 91=ok 93=ok"
+
+    play(["5 HANG"])
+    fill(5, 87)
+    expect register("5 COLLECT 1")
+      == "5 OK sale=1 grade=87 price=1599 limit=1000 volume=6254 amount=1000 low=6254 high=0 end=limit"
+  })
+}
+
 test "the rig sets a tank's stock and pressure" {
   with_server(() => {
     for request in ["* STOCK high 5000", "* PRESSURE high 120", "* ADVANCE 100"] {

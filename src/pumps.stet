@@ -68,14 +68,16 @@ pub type Pump {
 
 pub Pump is store.Row
 
-// **The terms.** A sale begins only under an authorization, with its limit and preset, and the
-// price that's posted then. It keeps them, and never loses fuel or disappears before it's finished.
+// **The terms.** A sale begins only under an authorization that allows its grade, with its limit
+// and preset, and the price that's posted then. It keeps them, and never loses fuel or disappears
+// before it's finished.
 pub spec fn keeps_terms(before: Pump, after: Pump) -> Bool {
   match (before.phase, after.phase) {
     (:idle, :fueling(_) | :finished(_, _)) => false
     (:authorized(terms), :authorized(later)) => later == terms
     (:authorized(terms), :fueling(sale) | :finished(sale, _)) => sale.limit == terms.limit
       and sale.preset == terms.preset
+      and is_allowed(terms, sale.grade)
       and sale.price == before.prices[Int(sale.grade)]
     (:fueling(earlier), :fueling(sale) | :finished(sale, _)) => sale.limit == earlier.limit
       and sale.preset == earlier.preset
@@ -86,6 +88,10 @@ pub spec fn keeps_terms(before: Pump, after: Pump) -> Bool {
     (:fueling(_), _) => false
     else => true
   }
+}
+
+pub spec fn is_allowed(terms: Authorization, grade: Grade) -> Bool {
+  if terms.grades is some(named) { named[Int(grade)] } else { true }
 }
 
 // **The totals.** A sale is added to its grade's total as it finishes, and nothing else moves one.
@@ -207,13 +213,17 @@ fn Pump.demand(self) -> (Sale, Notch)? {
   :lifted(grade, some(notch)) = @nozzle else return none
   if @is_locked(grade) { return none }
   match @phase {
-    :authorized(terms) => (Sale(grade, @price(grade), terms), notch)
+    :authorized(terms) if terms.allows(grade) => (Sale(grade, @price(grade), terms), notch)
     :fueling(sale) => (sale, notch)
-    :idle | :finished(_, _) => none
+    :idle | :authorized(_) | :finished(_, _) => none
   }
 }
 
 pub fn Pump.valves(self, last_read: Pressures) -> Valves {
+  // A customer who may not have their grade opens no valve, and so lowers nobody's pressure.
+  claim if not @is_asking_for(:low) { result.low == 0 }
+  claim if not @is_asking_for(:high) { result.high == 0 }
+
   (sale, notch) = @demand() else return Valves {}
   blender.valves(sale, notch, last_read)
 }
@@ -246,7 +256,7 @@ pub fn Pump.dispense(edit self, last_read: Pressures, actual: Pressures, stock: 
     and actual.can_feed(grade)
     and (stock.low > 0 or grade is :premium)
     and (stock.high > 0 or grade is :regular)
-    and (old @phase is :authorized(_) or (old @phase is :fueling(sale) and sale.room() > 0))
+    and is_owed(old @phase, grade)
 
   claim if is_waiting and actual == last_read {
     result.volume() > 0 or @phase is :finished(_, :blend)
@@ -310,6 +320,15 @@ pub spec fn has_landed(sale: Sale, ending: Ending) -> Bool {
   }
 }
 
+// Whether a customer who has chosen this grade is entitled to more fuel.
+pub spec fn is_owed(phase: Phase, grade: Grade) -> Bool {
+  match phase {
+    :authorized(terms) => is_allowed(terms, grade)
+    :fueling(sale) => sale.room() > 0
+    :idle | :finished(_, _) => false
+  }
+}
+
 spec fn metered(phase: Phase) -> Mix {
   if phase is :fueling(sale) | :finished(sale, _) { sale.fuel } else { Mix {} }
 }
@@ -317,8 +336,9 @@ spec fn metered(phase: Phase) -> Mix {
 // How much of a fuel is in the sale that's running or held.
 pub spec fn Pump.meter(self, fuel: Fuel) -> Int { metered(@phase).part(fuel) }
 
+// Whether a customer is squeezing for a grade that has this fuel, and is entitled to it.
 pub spec fn Pump.is_asking_for(self, fuel: Fuel) -> Bool {
-  @nozzle is :lifted(grade, some(_)) and grade.needs(fuel)
+  @nozzle is :lifted(grade, some(_)) and grade.needs(fuel) and is_owed(@phase, grade)
 }
 
 // Ends the running sale, if there is one.

@@ -110,7 +110,10 @@ fn status(pump: Pump) -> Text {
 }
 
 fn describe_terms(terms: Authorization) -> Text {
-  "limit={terms.limit}" + if_given("preset", terms.preset)
+  octanes = Grade.all.filter(grade => terms.allows(grade)).map(grade => "{grade.octane}")
+  "limit={terms.limit}"
+    + if_given("preset", terms.preset)
+    + if_given("grades", terms.grades.map(_ => octanes.join(",")))
 }
 
 fn describe(number: Int, sale: Sale) -> Text {

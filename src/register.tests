@@ -124,6 +124,13 @@ test "a refused request is told why, and changes nothing" {
   }
 }
 
+test "a poll lists the allowed grades in ascending order, even if that's all four" {
+  (sent, shown) = each(("93", "93"), ("91,87", "87,91"), ("93,91,89,87", "87,89,91,93"))
+  var forecourt = Forecourt {}
+  expect forecourt.ask("1 AUTH 1000 grades={sent}") == ""
+  expect forecourt.ask("1 POLL") == "authorized nozzle=down limit=1000 grades={shown}"
+}
+
 test "a bad term is refused, even at a busy pump, and changes nothing" {
   var forecourt = Forecourt {}
   expect forecourt.ask("7 AUTH 1000") == ""
@@ -145,6 +152,16 @@ test "a bad term is refused, even at a busy pump, and changes nothing" {
     "5",
     "colour=red",
     "preset=5 colour=red",
+    "grades=88",
+    "grades=87,87",
+    "grades=87,",
+    "grades=,87",
+    "grades=",
+    "grades=87,,89",
+    "grades=87,89,087",
+    "grades=87,89,91,93,87",
+    "grades=87, 89",
+    "grades=87 grades=89",
   ] {
     for pump in [7, 8, 9] {
       expect forecourt.ask("{pump} AUTH 1000 {terms}") == "ERR args"

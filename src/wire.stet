@@ -1,7 +1,7 @@
 // The parts of a request, which is a line of words: an address, a command and its arguments.
 import ./authorizations { Authorization, Preset }
 import ./forecourts { Address }
-import ./fuels { Fuel, Grade }
+import ./fuels { Fuel, Grade, PerGrade }
 import ./money { Limit }
 import ./refusal { Refusal }
 
@@ -55,6 +55,7 @@ fn add_term(edit terms: Authorization, word: Str) {
   match name {
     "preset" if terms.preset is none =>
       terms.preset = Preset.of(number(value)) else fail Refusal.args
+    "grades" if terms.grades is none => terms.grades = grades(value)
     else => fail Refusal.args
   }
 }
@@ -64,6 +65,18 @@ pub fn number(word: Str) -> Int { word.parse_digits(10) else fail Refusal.args }
 pub fn grade(word: Str) -> Grade {
   octane = number(word)
   Grade.all.first_where(each => each.octane == octane) else fail Refusal.args
+}
+
+// Reads a list of different grades, such as "89,87".
+fn grades(word: Str) -> PerGrade<Bool> {
+  var named = [false; 4]
+  for octane in word.split(',') {
+    edit is_named = named[Int(grade(octane))]
+    if is_named { fail Refusal.args }
+    is_named = true
+  }
+
+  named
 }
 
 pub fn fuel(word: Str) -> Fuel { Fuel.from_name(word) else fail Refusal.args }
