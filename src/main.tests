@@ -202,6 +202,38 @@ test "a barred grade gives nothing, and the customer can choose again" {
   })
 }
 
+test "a discount comes off the price that's posted as fuel begins, for that sale alone" {
+  with_server(() => {
+    for request in ["3 AUTH 2000 discount=100", "3 PRICE 93 2050"] {
+      expect register(request) == "3 OK"
+    }
+
+    play(["3 LIFT 93", "3 SQUEEZE 3", "* ADVANCE 1000"])
+    expect register("3 PRICE 93 1500") == "3 OK"
+    play(["* ADVANCE 60000", "3 HANG"])
+    expect register("3 COLLECT 1")
+      == "3 OK sale=1 grade=93 price=1950 limit=2000 discount=100"
+        + " volume=10256 amount=2000 low=0 high=10256 end=limit"
+
+    expect register("3 AUTH 300") == "3 OK"
+    fill(3, 93)
+    expect register("3 COLLECT 2")
+      == "3 OK sale=2 grade=93 price=1500 limit=300 volume=2000 amount=300 low=0 high=2000 end=limit"
+    expect register("3 TOTALS 93") == "3 OK sales=2 volume=12256 amount=2300"
+  })
+}
+
+test "a discount that's larger than the price leaves a price of 1" {
+  with_server(() => {
+    expect register("4 AUTH 500 discount=9999 preset=20000") == "4 OK"
+    fill(4, 87)
+    expect register("4 COLLECT 1")
+      == "4 OK sale=1 grade=87 price=1 limit=500 preset=20000"
+        + " discount=1598 volume=20000 amount=2 low=20000 high=0 end=preset"
+    expect field(register("4 PRICES"), "87") == 1599
+  })
+}
+
 test "the rig sets a tank's stock and pressure" {
   with_server(() => {
     for request in ["* STOCK high 5000", "* PRESSURE high 120", "* ADVANCE 100"] {

@@ -69,8 +69,8 @@ pub type Pump {
 pub Pump is store.Row
 
 // **The terms.** A sale begins only under an authorization that allows its grade, with its limit
-// and preset, and the price that's posted then. It keeps them, and never loses fuel or disappears
-// before it's finished.
+// and preset, and the price that's posted then, less its discount. It keeps them, and never loses
+// fuel or disappears before it's finished.
 pub spec fn keeps_terms(before: Pump, after: Pump) -> Bool {
   match (before.phase, after.phase) {
     (:idle, :fueling(_) | :finished(_, _)) => false
@@ -78,15 +78,25 @@ pub spec fn keeps_terms(before: Pump, after: Pump) -> Bool {
     (:authorized(terms), :fueling(sale) | :finished(sale, _)) => sale.limit == terms.limit
       and sale.preset == terms.preset
       and is_allowed(terms, sale.grade)
-      and sale.price == before.prices[Int(sale.grade)]
+      and is_priced(sale, before.prices[Int(sale.grade)], terms)
     (:fueling(earlier), :fueling(sale) | :finished(sale, _)) => sale.limit == earlier.limit
       and sale.preset == earlier.preset
       and sale.price == earlier.price
+      and sale.discount == earlier.discount
       and sale.grade == earlier.grade
       and sale.fuel.low >= earlier.fuel.low
       and sale.fuel.high >= earlier.fuel.high
     (:fueling(_), _) => false
     else => true
+  }
+}
+
+// A sale shows what was really taken off, and only if it was given a discount.
+spec fn is_priced(sale: Sale, posted: Int, terms: Authorization) -> Bool {
+  match (terms.discount, sale.discount) {
+    (none, none) => sale.price == posted
+    (some(given), some(taken)) => taken == min(given, posted - 1) and sale.price + taken == posted
+    else => false
   }
 }
 

@@ -114,11 +114,13 @@ fn describe_terms(terms: Authorization) -> Text {
   "limit={terms.limit}"
     + if_given("preset", terms.preset)
     + if_given("grades", terms.grades.map(_ => octanes.join(",")))
+    + if_given("discount", terms.discount)
 }
 
 fn describe(number: Int, sale: Sale) -> Text {
   terms = "sale={number} grade={sale.grade.octane} price={sale.price} limit={sale.limit}"
     + if_given("preset", sale.preset)
+    + if_given("discount", sale.discount)
   "{terms} volume={sale.volume()} amount={sale.amount()} low={sale.fuel.low} high={sale.fuel.high}"
 }
 

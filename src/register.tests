@@ -131,6 +131,34 @@ test "a poll lists the allowed grades in ascending order, even if that's all fou
   expect forecourt.ask("1 POLL") == "authorized nozzle=down limit=1000 grades={shown}"
 }
 
+test "a running sale shows what its discount really took off, which may be nothing" {
+  (posted, charged) = each(
+    (1, "price=1 limit=1000 discount=0"),
+    (100, "price=1 limit=1000 discount=99"),
+    (101, "price=1 limit=1000 discount=100"),
+    (102, "price=2 limit=1000 discount=100"),
+  )
+  var forecourt = Forecourt {}
+  for line in ["1 AUTH 1000 discount=100", "1 PRICE 87 {posted}"] {
+    expect forecourt.ask(line) == ""
+  }
+
+  expect forecourt.ask("1 POLL") == "authorized nozzle=down limit=1000 discount=100"
+  forecourt.serve_customer(1, :regular, 1)
+  expect forecourt.ask("1 POLL").starts_with("fueling nozzle=up sale=1 grade=87 {charged} volume=")
+}
+
+test "a preset is compared with what the money buys at the discounted price" {
+  (preset, ending) = each(
+    (9_999, "volume=9999 amount=1000 low=9999 high=0 end=preset"),
+    (10_000, "volume=10000 amount=1000 low=10000 high=0 end=limit"),
+  )
+  var forecourt = Forecourt {}
+  expect forecourt.ask("1 AUTH 1000 preset={preset} discount=599") == ""
+  forecourt.serve_customer(1, :regular, 600)
+  expect forecourt.ask("1 POLL").ends_with("preset={preset} discount=599 {ending}")
+}
+
 test "a bad term is refused, even at a busy pump, and changes nothing" {
   var forecourt = Forecourt {}
   expect forecourt.ask("7 AUTH 1000") == ""
@@ -162,6 +190,11 @@ test "a bad term is refused, even at a busy pump, and changes nothing" {
     "grades=87,89,91,93,87",
     "grades=87, 89",
     "grades=87 grades=89",
+    "discount=0",
+    "discount=-5",
+    "discount=10000",
+    "discount=1.5",
+    "discount=5 preset=5 discount=6",
   ] {
     for pump in [7, 8, 9] {
       expect forecourt.ask("{pump} AUTH 1000 {terms}") == "ERR args"

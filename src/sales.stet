@@ -7,12 +7,16 @@ import ./money { Limit, Price }
 // How far a blend's high-octane fuel may be from its exact share, in millilitres.
 const tolerance = 25
 
+// What a discount really took off a price, which it can't bring under 1.
+pub type Reduction = Int where 0 <= it <= 9_998
+
 pub type Sale {
   pub readonly grade: Grade,
-  pub readonly price: Price,
+  pub readonly price: Price,  // what's charged, after any discount
   pub readonly limit: Limit,
   pub readonly fuel: Mix = Mix {},
   pub readonly preset: Preset? = none,
+  pub readonly discount: Reduction? = none,
 }
   claim @fuel.volume() <= money.volume_for(@limit, @price)
   claim if @preset is some(most) { @fuel.volume() <= most }
@@ -20,8 +24,10 @@ pub type Sale {
 
 pub Sale is store.Row
 
-pub fn Sale.new(grade: Grade, price: Price, terms: Authorization) -> Sale {
-  Sale { grade, price, limit: terms.limit, preset: terms.preset }
+pub fn Sale.new(grade: Grade, posted: Price, terms: Authorization) -> Sale {
+  price = max(posted - (terms.discount else 0), 1)
+  discount: Reduction? = if terms.discount is none { none } else { posted - price }
+  Sale { grade, price, limit: terms.limit, preset: terms.preset, discount }
 }
 
 pub fn Sale.volume(self) -> Int { @fuel.volume() }
@@ -55,7 +61,7 @@ pub fn Sale.add(edit self, mix: Mix) -> Bool {
   proved require mix.volume() <= @room()
 
   claim @grade == old @grade and @price == old @price and @limit == old @limit
-  claim @preset == old @preset
+  claim @preset == old @preset and @discount == old @discount
   claim if result {
     @fuel.low == old @fuel.low + mix.low and @fuel.high == old @fuel.high + mix.high
   } else {

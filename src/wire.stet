@@ -1,5 +1,5 @@
 // The parts of a request, which is a line of words: an address, a command and its arguments.
-import ./authorizations { Authorization, Preset }
+import ./authorizations { Authorization, Discount, Preset }
 import ./forecourts { Address }
 import ./fuels { Fuel, Grade, PerGrade }
 import ./money { Limit }
@@ -56,6 +56,8 @@ fn add_term(edit terms: Authorization, word: Str) {
     "preset" if terms.preset is none =>
       terms.preset = Preset.of(number(value)) else fail Refusal.args
     "grades" if terms.grades is none => terms.grades = grades(value)
+    "discount" if terms.discount is none =>
+      terms.discount = Discount.of(number(value)) else fail Refusal.args
     else => fail Refusal.args
   }
 }
