@@ -9,12 +9,21 @@ pub type Preset = Int where 1 <= it <= 9_999_999
 // In tenths of a cent for a litre, like a price.
 pub type Discount = Int where 1 <= it <= 9_999
 
+// In seconds of the forecourt's time.
+pub type Expiry = Int where 1 <= it <= 3_600
+
+pub const ticks_per_second = 10
+
+// An authorization with no time left is withdrawn, so there's no such thing as an expired one.
+pub type TicksLeft = Int where 1 <= it <= 3_600 * ticks_per_second
+
 // A term that wasn't given is none.
 pub data Authorization {
   limit: Limit,
   preset: Preset? = none,
   grades: PerGrade<Bool>? = none,
   discount: Discount? = none,
+  ticks_left: TicksLeft? = none,
 }
 
 pub Authorization is store.Row {
@@ -28,3 +37,6 @@ pub fn Authorization.allows(self, grade: Grade) -> Bool {
   allowed = @grades else return true
   allowed[Int(grade)]
 }
+
+// Rounded up, so it's never 0.
+pub fn Authorization.seconds_left(self) -> Int? { (try @ticks_left).ceil_div(ticks_per_second) }

@@ -80,7 +80,9 @@ pub spec fn tank_adds_up(before: Forecourt, after: Forecourt, fuel: Fuel, ticks:
 pub spec fn time_passed(before: Forecourt, after: Forecourt, ticks: Int) -> Bool {
   tank_adds_up(before, after, :low, ticks)
     and tank_adds_up(before, after, :high, ticks)
-    and every i in 0..pump_count { pump_ran(before.pumps[i], after.pumps[i], after.supply) }
+    and every i in 0..pump_count {
+      pump_ran(before.pumps[i], after.pumps[i], after.supply, ticks)
+    }
     and if has_nozzle_up(before) {
       only_drained(before.supply, after.supply)
         and if ticks > 0 {
@@ -111,11 +113,11 @@ pub spec fn only_drained(before: Supply, after: Supply) -> Bool {
     and after.high.verdict == before.high.verdict
 }
 
-// Time fills the sale of a customer who is authorized, and may end it. It does nothing else to a
-// pump. `supply` is as it is afterwards.
-pub spec fn pump_ran(before: Pump, after: Pump, supply: Supply) -> Bool {
+// Time fills the sale of a customer who is authorized, and may end it, or else runs down their
+// authorization. It does nothing else to a pump. `supply` is as it is afterwards.
+pub spec fn pump_ran(before: Pump, after: Pump, supply: Supply, ticks: Int) -> Bool {
   if before.phase is :idle | :finished(_, _) or before.nozzle is not :lifted(_, _) {
-    return after == before
+    return pumps.waited(before, after, ticks)
   }
 
   keeps_the_rest = every grade: Grade {
@@ -132,8 +134,7 @@ pub spec fn pump_ran(before: Pump, after: Pump, supply: Supply) -> Bool {
     and (supply.low.verdict is not :failed or after.meter(:low) == before.meter(:low))
     and (supply.high.verdict is not :failed or after.meter(:high) == before.meter(:high))
     and match after.phase {
-      :idle => false
-      :authorized(_) => after == before
+      :idle | :authorized(_) => pumps.waited(before, after, ticks)
       :fueling(_) => after.nozzle == before.nozzle
       :finished(sale, ending) => after.nozzle is :spent
         and before.nozzle is :lifted(grade, _)
@@ -169,13 +170,22 @@ pub proof fn spells_add_up(first: Forecourt, middle: Forecourt, last: Forecourt,
   require ticks >= 0, time_passed(first, middle, ticks), time_passed(middle, last, 1)
   claim time_passed(first, last, ticks + 1)
 
-  prove every i in 0..pump_count { pump_ran(first.pumps[i], last.pumps[i], last.supply) } by {
-    runs_add_up(first.pumps[i], middle.pumps[i], last.pumps[i], middle.supply, last.supply)
+  prove every i in 0..pump_count {
+    pump_ran(first.pumps[i], last.pumps[i], last.supply, ticks + 1)
+  } by {
+    runs_add_up(first.pumps[i], middle.pumps[i], last.pumps[i], middle.supply, last.supply, ticks)
   }
 }
 
-proof fn runs_add_up(first: Pump, middle: Pump, last: Pump, earlier: Supply, later: Supply) {
-  require pump_ran(first, middle, earlier), pump_ran(middle, last, later)
+proof fn runs_add_up(
+  first: Pump,
+  middle: Pump,
+  last: Pump,
+  earlier: Supply,
+  later: Supply,
+  ticks: Int,
+) {
+  require ticks >= 0, pump_ran(first, middle, earlier, ticks), pump_ran(middle, last, later, 1)
   require first.nozzle is :hung or only_drained(earlier, later)
-  claim pump_ran(first, last, later)
+  claim pump_ran(first, last, later, ticks + 1)
 }

@@ -134,7 +134,7 @@ fn Forecourt.tick(edit self) {
 
   spec settled = self
   for at, edit pump in @pumps {
-    invariant every i in 0..at { pump_ran(settled.pumps[i], @pumps[i], @supply) }
+    invariant every i in 0..at { pump_ran(settled.pumps[i], @pumps[i], @supply, 1) }
     invariant if settled.supply.pressures() == last_read {
       every i in 0..at { was_served(settled.pumps[i], @pumps[i], @supply) }
     }
@@ -177,11 +177,17 @@ fn Forecourt.total_openings(self, last_read: Pressures) -> (Size, Size) {
 }
 
 fn Supply.serve(edit self, edit pump: Pump, last_read: Pressures) {
-  claim pump_ran(old pump, pump, self)
+  claim pump_ran(old pump, pump, self, 1)
   claim if @pressures() == last_read { was_served(old pump, pump, self) }
 
-  if not @can_serve(pump) { return pump.end_sale(:supply) }
-  drawn = pump.dispense(last_read, @pressures(), Mix { low: @low.stock, high: @high.stock })
-  @low.draw(drawn.low)
-  @high.draw(drawn.high)
+  if @can_serve(pump) {
+    drawn = pump.dispense(last_read, @pressures(), Mix { low: @low.stock, high: @high.stock })
+    @low.draw(drawn.low)
+    @high.draw(drawn.high)
+  } else {
+    pump.end_sale(:supply)
+  }
+
+  // This comes after the fuel, so that an authorization's last tick is in time.
+  pump.count_down()
 }

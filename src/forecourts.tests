@@ -153,6 +153,69 @@ test "a barred grade is like no authorization, to the pipes, a leak and the othe
   expect barred == unauthorized
 }
 
+type Holdup = hung | no_trigger | barred | dead_pipe | empty_tank | leak | locked | spent
+
+test "whatever keeps the fuel from flowing, an authorization expires on time, as by a stop" {
+  var forecourt = Forecourt {}
+  holdup = each(Holdup.all)
+  match holdup {
+    :hung | :no_trigger | :barred => {}
+    :dead_pipe => forecourt.supply.low.set_head(0)
+    :empty_tank => forecourt.supply.low.set_stock(0)
+    :leak => {
+      forecourt.supply.low.set_leak(500)
+      forecourt.advance(160)
+    }
+    :locked | :spent => {
+      if holdup is :locked { forecourt.supply.high.set_head(0) }
+      forecourt.start(1, :midgrade, 100)
+      forecourt.advance(100)
+      _ = forecourt.pump(1).collect(1)
+      if holdup is :locked { forecourt.pump(1).hang_up() }
+    }
+  }
+
+  if holdup is not :hung | :spent {
+    forecourt.lift(1, if holdup is :locked { :midgrade } else { :regular })
+  }
+
+  if holdup is not :hung | :no_trigger { forecourt.pump(1).set_trigger(3) }
+  grades = [holdup is not :barred, true, true, true]
+  forecourt.pump(1).authorize(Authorization { limit: 1000, grades, ticks_left: 20 })
+  forecourt.advance(19)
+  expect forecourt.pump(1).phase is :authorized(_)
+
+  var stopped = copy forecourt.pump(1)
+  stopped.stop()
+  forecourt.advance(1)
+  expect forecourt.pump(1) == stopped
+}
+
+test "working the nozzle doesn't put off an expiry" {
+  var forecourt = Forecourt {}
+  forecourt.pump(1).authorize(Authorization { limit: 1000, ticks_left: 10 })
+  for _ in 0..10 {
+    expect forecourt.pump(1).phase is :authorized(_)
+    forecourt.lift(1, :plus)
+    forecourt.pump(1).set_trigger(3)
+    forecourt.pump(1).hang_up()
+    forecourt.advance(1)
+  }
+
+  expect forecourt.pump(1) == Pump()
+}
+
+test "a sale that has begun never expires, however long it pauses" {
+  var forecourt = Forecourt {}
+  forecourt.pump(1).authorize(Authorization { limit: 1000, ticks_left: 1 })
+  forecourt.lift(1, :regular)
+  forecourt.pump(1).set_trigger(3)
+  forecourt.advance(1)
+  forecourt.pump(1).set_trigger(none)
+  forecourt.advance(36_000)
+  expect forecourt.pump(1).phase is :fueling(_)
+}
+
 test "a tank that runs dry ends the sales that need it, and no others" {
   var forecourt = Forecourt {}
   forecourt.supply.high.set_stock(1000)

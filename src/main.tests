@@ -234,6 +234,59 @@ test "a discount that's larger than the price leaves a price of 1" {
   })
 }
 
+test "a restart keeps an authorization's terms, and the time that it has left" {
+  with_server(() => {
+    expect register("6 AUTH 2000 expires=30 discount=50 grades=91 preset=5000") == "6 OK"
+    play(["* ADVANCE 10100"])
+    status = "6 OK authorized nozzle=down limit=2000 preset=5000 grades=91 discount=50"
+    expect register("6 POLL") == "{status} expires=20"
+
+    if each(false, true) { power_loss() } else { send_sigterm() }
+    start([])
+    connect_to("rig", 9000)
+    expect send("after", "6 POLL") == "{status} expires=20"
+    play(["* ADVANCE 19800"])
+    expect send("after", "6 POLL") == "{status} expires=1"
+    play(["* ADVANCE 100"])
+    expect send("after", "6 POLL") == "6 OK idle nozzle=down"
+    expect send("after", "6 COLLECT 1") == "6 ERR nosale"
+  })
+}
+
+test "fuel that flows in an authorization's last 100 ms is in time, and any later isn't" {
+  with_server(() => {
+    for pump in [7, 8] { expect register("{pump} AUTH 1000 expires=1") == "{pump} OK" }
+    play(["7 LIFT 87", "8 LIFT 87", "* ADVANCE 900", "7 SQUEEZE 3", "* ADVANCE 100"])
+    play(["8 SQUEEZE 3", "* ADVANCE 60000"])
+    expect register("7 POLL")
+      == "7 OK finished nozzle=up sale=1 grade=87 price=1599 limit=1000"
+        + " volume=6254 amount=1000 low=6254 high=0 end=limit"
+    expect register("8 POLL") == "8 OK calling nozzle=up grade=87"
+  })
+}
+
+test "an expiry follows the real clock, and stands still while the server is down or can't save" {
+  with_server("real", () => {
+    expect register("1 AUTH 1000 expires=10") == "1 OK"
+    wait(4500ms)
+    expect register("1 POLL").ends_with("expires=6")
+    if each(false, true) {
+      power_loss()
+      wait(1m)
+      start([])
+    } else {
+      set_disk_fault(:full)
+      wait(1m)
+      set_disk_fault(:ok)
+    }
+
+    wait(5s)
+    expect send("after", "1 POLL").ends_with("expires=1")
+    wait(1s)
+    expect send("after", "1 POLL") == "1 OK idle nozzle=down"
+  })
+}
+
 test "the rig sets a tank's stock and pressure" {
   with_server(() => {
     for request in ["* STOCK high 5000", "* PRESSURE high 120", "* ADVANCE 100"] {

@@ -1,7 +1,7 @@
 // One dispenser, from an authorization to the collection of its sale. Other modules can't write its
 // fields, so the claims on Pump cover everything that can happen to it.
 import server/store
-import ./authorizations { Authorization }
+import ./authorizations { Authorization, TicksLeft }
 import ./blender { Notch, Valves }
 import ./fuels { Fuel, Grade, Mix, PerGrade, Pressures }
 import ./money { Price }
@@ -50,11 +50,11 @@ pub type Pump {
   claim every method except [dispense, unlock_blends] { @locked == old @locked }
   claim every method except [set_price] { @prices == old @prices }
 
-  // Only `authorize` makes an authorization, and only `stop` withdraws one.
-  claim every method except [authorize] {
+  // Only `authorize` makes an authorization, and only `stop` or its expiry withdraws one.
+  claim every method except [authorize, count_down] {
     if old @phase is :idle or @phase is :authorized(_) { @phase == old @phase }
   }
-  claim every method except [stop] {
+  claim every method except [stop, count_down] {
     if old @phase is :authorized(_) { @phase is not :idle }
   }
 
@@ -74,7 +74,7 @@ pub Pump is store.Row
 pub spec fn keeps_terms(before: Pump, after: Pump) -> Bool {
   match (before.phase, after.phase) {
     (:idle, :fueling(_) | :finished(_, _)) => false
-    (:authorized(terms), :authorized(later)) => later == terms
+    (:authorized(terms), :authorized(later)) => only_aged(terms, later)
     (:authorized(terms), :fueling(sale) | :finished(sale, _)) => sale.limit == terms.limit
       and sale.preset == terms.preset
       and is_allowed(terms, sale.grade)
@@ -89,6 +89,30 @@ pub spec fn keeps_terms(before: Pump, after: Pump) -> Bool {
     (:fueling(_), _) => false
     else => true
   }
+}
+
+// An authorization never gains time, or loses its expiry, and keeps its other terms.
+spec fn only_aged(earlier: Authorization, later: Authorization) -> Bool {
+  later == Authorization { ..earlier, ticks_left: later.ticks_left }
+    and match (earlier.ticks_left, later.ticks_left) {
+      (none, none) => true
+      (some(was), some(now)) => now <= was
+      else => false
+    }
+}
+
+// **The expiry.** Each tick that gives no fuel comes off an authorization's time, whatever the
+// customer is doing, and the last one withdraws it. Nothing else about the pump changes.
+pub spec fn waited(before: Pump, after: Pump, ticks: Int) -> Bool {
+  :authorized(terms) = before.phase else return after == before
+  left = terms.ticks_left else return after == before
+  (after.nozzle, after.prices, after.totals, after.locked)
+      == (before.nozzle, before.prices, before.totals, before.locked)
+    and match after.phase {
+      :authorized(later) => only_aged(terms, later) and later.ticks_left == some(left - ticks)
+      :idle => left <= ticks
+      :fueling(_) | :finished(_, _) => false
+    }
 }
 
 // A sale shows what was really taken off, and only if it was given a discount.
@@ -188,6 +212,18 @@ pub fn Pump.unlock_blends(edit self) {
   claim every grade: Grade { not @is_locked(grade) }
 
   @locked = [false; 4]
+}
+
+// Takes a tick off an unused authorization's time, and withdraws it if that was the last.
+pub fn Pump.count_down(edit self) {
+  claim waited(old self, self, 1)
+
+  :authorized(terms) = @phase else return
+  ticks = terms.ticks_left else return
+  @phase = match TicksLeft.of(ticks - 1) {
+    some(left) => :authorized(Authorization { ..terms, ticks_left: left })
+    none => :idle
+  }
 }
 
 // ## The customer

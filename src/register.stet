@@ -115,6 +115,7 @@ fn describe_terms(terms: Authorization) -> Text {
     + if_given("preset", terms.preset)
     + if_given("grades", terms.grades.map(_ => octanes.join(",")))
     + if_given("discount", terms.discount)
+    + if_given("expires", terms.seconds_left())
 }
 
 fn describe(number: Int, sale: Sale) -> Text {

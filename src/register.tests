@@ -159,6 +159,23 @@ test "a preset is compared with what the money buys at the discounted price" {
   expect forecourt.ask("1 POLL").ends_with("preset={preset} discount=599 {ending}")
 }
 
+test "terms may come in any order, and a poll shows just those that were given, in its own" {
+  terms = ["preset=9999999", "grades=87,93", "discount=9999", "expires=3600"]
+  for picks in 0..5 * 5 * 5 * 5 {
+    sent = [picks, picks / 5, picks / 25, picks / 125].filter_map(
+      digits => terms.get(digits % 5)?.trim()
+    )
+    shown = terms.filter(term => sent.has(term))
+    var forecourt = Forecourt {}
+    reply = forecourt.ask("1 AUTH 1000 {sent.join(" ")}")
+    if sent.size > shown.size {
+      expect reply == "ERR args"
+    } else {
+      expect forecourt.ask("1 POLL") == "authorized nozzle=down limit=1000 {shown.join(" ")}".trim()
+    }
+  }
+}
+
 test "a bad term is refused, even at a busy pump, and changes nothing" {
   var forecourt = Forecourt {}
   expect forecourt.ask("7 AUTH 1000") == ""
@@ -190,6 +207,10 @@ test "a bad term is refused, even at a busy pump, and changes nothing" {
     "grades=87,89,91,93,87",
     "grades=87, 89",
     "grades=87 grades=89",
+    "expires=0",
+    "expires=3601",
+    "expires=1s",
+    "expires=5 expires=5",
     "discount=0",
     "discount=-5",
     "discount=10000",

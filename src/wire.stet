@@ -1,5 +1,5 @@
 // The parts of a request, which is a line of words: an address, a command and its arguments.
-import ./authorizations { Authorization, Discount, Preset }
+import ./authorizations { Authorization, Discount, Expiry, Preset, ticks_per_second }
 import ./forecourts { Address }
 import ./fuels { Fuel, Grade, PerGrade }
 import ./money { Limit }
@@ -58,6 +58,8 @@ fn add_term(edit terms: Authorization, word: Str) {
     "grades" if terms.grades is none => terms.grades = grades(value)
     "discount" if terms.discount is none =>
       terms.discount = Discount.of(number(value)) else fail Refusal.args
+    "expires" if terms.ticks_left is none =>
+      terms.ticks_left = ticks_per_second * (Expiry.of(number(value)) else fail Refusal.args)
     else => fail Refusal.args
   }
 }
