@@ -385,6 +385,24 @@ test "when registers race, one authorizes the pump and one collects its sale" {
   })
 }
 
+test "when registers race with different terms, the sale has the winner's and no other's" {
+  with_server(() => {
+    simulate(only: [], () => {
+      terms = ["preset=300", "discount=599", "grades=93 expires=10"]
+      outcomes = [
+        "price=1599 limit=100 preset=300 volume=300 amount=48 low=300 high=0 end=preset",
+        "price=1000 limit=100 discount=599 volume=1000 amount=100 low=1000 high=0 end=limit",
+        "idle nozzle=down",
+      ]
+      replies = tasks.map_index(3, i => send("register-{i}", "1 AUTH 100 {terms[i]}"))
+      expect replies.sorted() == ["1 ERR busy", "1 ERR busy", "1 OK"]
+      winner = replies.find("1 OK") else panic("nobody won")
+      fill(1, 87)
+      expect register("1 POLL").ends_with(outcomes[winner])
+    })
+  })
+}
+
 // Returns how many ticks' worth of full flow pump 1 gained during `pass_time`, and how many ticks
 // that took by the scene's clock.
 fn ticks_of_flow(pass_time: fn()) -> (Int, Int) {

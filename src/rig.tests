@@ -22,12 +22,42 @@ fn field(answer: Str, name: Str) -> Int {
   word.trim_prefix("{name}=").to_int() else panic("{name} isn't a number")
 }
 
+// An authorization, as the register sent it.
+type Offer {
+  limit: Int,
+  preset: Int? = none,
+  grades: List<Int>? = none,
+  discount: Int? = none,
+  ms_left: Int? = none,
+}
+
+fn Offer.add_random_terms(edit self, edit rng: random.Rng) {
+  if rng.below(2) == 0 { @preset = 1 + rng.below([80, 1500][rng.below(2)]) }
+  if rng.below(2) == 0 { @discount = [1, 100, 1598, 1599, 9999][rng.below(5)] }
+  if rng.below(2) == 0 { @ms_left = 1000 * (1 + rng.below(20)) }
+  if rng.below(2) == 0 {
+    var grades = octanes.list()
+    rng.shuffle(edit grades)
+    @grades = grades.first_items(1 + rng.below(4)).sorted()
+  }
+}
+
+// The terms as they're sent, which is also how an authorized pump shows them.
+fn Offer.terms(self) -> Text {
+  var text = ""
+  if @preset is some(volume) { text += " preset={volume}" }
+  if @grades is some(grades) { text += " grades={grades.map(grade => "{grade}").join(",")}" }
+  if @discount is some(tenths) { text += " discount={tenths}" }
+  if @ms_left is some(ms) { text += " expires={(ms + 999) / 1000}" }
+  text
+}
+
 // What the register has told one pump, and heard from it.
 type Audit {
   address: Int,
   posted: Map<Int, Int> = Map.of_pairs([(87, 1599), (89, 1699), (91, 1799), (93, 1899)]),
-  limit: Int = 0,
-  fixed_price: Int? = none,
+  offer: Offer? = none,       // until it's withdrawn, or its sale is collected
+  fixed_posted: Int? = none,  // the price that was posted as fuel began to flow
   held: Text? = none,
   collected: List<Text> = [],
 }
@@ -36,19 +66,42 @@ fn Audit.poll(edit self, edit forecourt: Forecourt) {
   status = forecourt.answer("{@address} POLL")
   if @held is some(sale) { expect status.ends_with(sale) }
   if not status.contains("sale=") {
-    expect @fixed_price is none
+    expect @fixed_posted is none
+    if @offer?.ms_left is some(ms) and ms <= 0 { @offer = none }
+    expect status.starts_with("authorized") == (@offer is not none)
+    if @offer is some(offer) {
+      expect status.ends_with("limit={offer.limit}{offer.terms()}")
+    }
+
     return
   }
 
+  offer = @offer else panic("a sale has no authorization")
   (grade, volume, amount) =
     (field(status, "grade"), field(status, "volume"), field(status, "amount"))
-  price = @fixed_price else @posted.get(grade) else panic("no such grade")
-  @fixed_price = price
+  posted = @fixed_posted else @posted.get(grade) else panic("no such grade")
+  @fixed_posted = posted
+  price = max(1, posted - (offer.discount else 0))
   expect field(status, "sale") == @collected.size + 1
   expect field(status, "price") == price
   expect amount == (F64(volume * price) / 10_000.0).round().to_int()
-  expect amount <= @limit
-  if status.ends_with("end=limit") { expect amount == @limit }
+  expect amount <= offer.limit
+  if status.ends_with("end=limit") { expect amount == offer.limit }
+
+  shown = Offer {
+    limit: offer.limit,
+    preset: offer.preset,
+    discount: offer.discount.map(_ => posted - price),
+  }
+
+  expect status.contains("limit={offer.limit}{shown.terms()} volume=")
+  if offer.grades is some(grades) { expect grades.has(grade) }
+
+  paid_for = (F64(offer.limit * 10_000) / F64(price)).round().to_int() else panic("no volume")
+  most = min(paid_for, offer.preset else paid_for)
+  expect volume <= most
+  expect status.ends_with(if most < paid_for { "end=preset" } else { "end=limit" })
+    == (volume == most)
 
   expect field(status, "low") + field(status, "high") == volume
   share = F64(volume * (grade - 87)) / 6.0
@@ -64,7 +117,13 @@ fn Audit.collect(edit self, edit forecourt: Forecourt) {
   expect sale == @held
   @collected.push(sale else return)
   @held = none
-  @fixed_price = none
+  @offer = none
+  @fixed_posted = none
+}
+
+fn Audit.stop(edit self, edit forecourt: Forecourt, address: Str) {
+  _ = forecourt.answer("{address} STOP")
+  if @fixed_posted is none { @offer = none }
 }
 
 fn Audit.check_totals(self, edit forecourt: Forecourt) {
@@ -82,13 +141,22 @@ fn Forecourt.play(edit self, line: Str) {
   run(edit self, wire.split(line)) catch e { expect e is :lifted | :hung }
 }
 
-fn take_random_step(edit forecourt: Forecourt, edit audit: Audit, edit rng: random.Rng) {
+// Returns how many milliseconds passed.
+fn take_random_step(
+  edit forecourt: Forecourt,
+  edit audit: Audit,
+  edit rng: random.Rng,
+  has_terms: Bool,
+) -> Int {
   pump = audit.address
   octane = octanes[rng.below(4)]
   match rng.below(24) {
     0..=2 => {
-      limit = 1 + rng.below(200)
-      if forecourt.ask("{pump} AUTH {limit}") is not none { audit.limit = limit }
+      var offer = Offer { limit: 1 + rng.below(200) }
+      if has_terms { offer.add_random_terms(edit rng) }
+      is_accepted = forecourt.ask("{pump} AUTH {offer.limit}{offer.terms()}") is not none
+      expect is_accepted == (audit.offer is none)
+      if is_accepted { audit.offer = offer }
     }
     3..=4 => audit.collect(edit forecourt)
     5 => {
@@ -96,7 +164,11 @@ fn take_random_step(edit forecourt: Forecourt, edit audit: Audit, edit rng: rand
       _ = forecourt.answer("{pump} PRICE {octane} {price}")
       audit.posted[octane] = price
     }
-    6 => _ = forecourt.answer("{pump} {if rng.below(4) == 0 { "STOP" } else { "RESET" }}")
+    6 => if rng.below(4) == 0 {
+      audit.stop(edit forecourt, "{pump}")
+    } else {
+      _ = forecourt.answer("{pump} RESET")
+    }
     7..=9 => forecourt.play("{pump} LIFT {octane}")
     10..=13 => forecourt.play("{pump} SQUEEZE {1 + rng.below(3)}")
     14 => forecourt.play("{pump} RELEASE")
@@ -105,14 +177,21 @@ fn take_random_step(edit forecourt: Forecourt, edit audit: Audit, edit rng: rand
       "* PRESSURE {["low", "high"][rng.below(2)]} {[0, 5, 60, 300, 400][rng.below(5)]}"
     )
     17 => if rng.below(8) == 0 { forecourt.restart() }
-    else => forecourt.play("* ADVANCE {100 * rng.below(40)}")
+    else => {
+      ms = 100 * rng.below(40)
+      forecourt.play("* ADVANCE {ms}")
+      return ms
+    }
   }
+
+  0
 }
 
 test "whatever happens, the sales keep their terms and add up to the totals and the tanks" (
   seed: u32,
   is_short: Bool,
 ) {
+  has_terms = each(false, true)
   var forecourt = Forecourt {}, rng = random.new(seed)
   var audits = List.filled_by(pumps_in_use, index => Audit { address: index + 1 })
   stock = if is_short { 500 } else { 20_000_000 }
@@ -120,12 +199,15 @@ test "whatever happens, the sales keep their terms and add up to the totals and 
 
   for _ in 0..300 {
     index = rng.below(pumps_in_use)
-    take_random_step(edit forecourt, edit audits[index], edit rng)
-    for edit audit in audits { audit.poll(edit forecourt) }
+    elapsed = take_random_step(edit forecourt, edit audits[index], edit rng, has_terms)
+    for edit audit in audits {
+      if edit audit.offer is some(offer) { offer.ms_left = offer.ms_left.map(ms => ms - elapsed) }
+      audit.poll(edit forecourt)
+    }
   }
 
-  _ = forecourt.answer("* STOP")
   for edit audit in audits {
+    audit.stop(edit forecourt, "*")
     audit.poll(edit forecourt)
     audit.collect(edit forecourt)
     audit.check_totals(edit forecourt)

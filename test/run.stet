@@ -59,9 +59,9 @@ fn field(reply: Str, name: Str) -> Int {
   word.trim_prefix("{name}=").to_int() else panic("{name} isn't a number")
 }
 
-fn Server.start_every_pump(self, limit: Int) {
+fn Server.start_every_pump(self, limit: Int, terms: Str = "") {
   for pump in 1..=pump_count {
-    _ = ask(@register, "{pump} AUTH {limit}")
+    _ = ask(@register, "{pump} AUTH {limit} {terms}")
     _ = ask(@rig, "{pump} LIFT {octanes[pump % 4]}")
     _ = ask(@rig, "{pump} SQUEEZE 3")
   }
@@ -81,6 +81,28 @@ fn sell_the_most(server: Server) {
     sale = ask(server.register, "{pump} COLLECT 1")
     if field(sale, "amount") != 999_999 { panic("a sale didn't land: {sale}") }
     _ = ask(server.rig, "{pump} HANG")
+  }
+}
+
+// Every pump waits out the longest expiry, and then sells the largest preset at the lowest price.
+fn sell_on_the_largest_terms(server: Server) {
+  terms = "preset=9999999 grades=93,91,89,87 discount=9999 expires=3600"
+  for pump in 1..=pump_count { _ = ask(server.register, "{pump} AUTH 999999 {terms}") }
+  _ = ask(server.rig, "* ADVANCE 3599900")
+  if field(ask(server.register, "{pump_count} POLL"), "expires") != 1 { panic("time was lost") }
+  _ = ask(server.rig, "* ADVANCE 100")
+
+  // The tanks hold too little for all of those sales, so they're filled every hour.
+  server.start_every_pump(999_999, terms)
+  for _ in 0..8 {
+    for fuel in ["low", "high"] { _ = ask(server.rig, "* STOCK {fuel} 100000000") }
+    _ = ask(server.rig, "* ADVANCE 3600000")
+  }
+
+  for pump in 1..=pump_count {
+    sale = ask(server.register, "{pump} COLLECT 3")
+    has_landed = sale.contains(" volume=9999999 amount=1000 ") and sale.ends_with("end=preset\n")
+    if not has_landed { panic("a sale didn't land: {sale}") }
   }
 }
 
@@ -110,10 +132,13 @@ fn main() {
     }
 
     sold += field(totals, "volume")
+    _ = ask(after.rig, "{pump} HANG")
   }
 
   left = field(ask(after.register, "* TANK low"), "stock")
     + field(ask(after.register, "* TANK high"), "stock")
   if sold + left != 200_000_000 { panic("the totals don't match the tanks") }
+
+  sell_on_the_largest_terms(after)
   if exec.stop(after.process, :term, 10s) is not :exited(0) { panic("it didn't stop cleanly") }
 }
