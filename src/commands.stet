@@ -1,8 +1,9 @@
 // What each command may do to the forecourt, in terms of the words that were sent. These rules are
 // proved, and none of them runs. They don't call wire's helpers, so a slip there can't be in both.
+import ./authorizations { Authorization }
 import ./changes
 import ./forecourts { Forecourt, pump_count }
-import ./fuels { Grade }
+import ./fuels { Grade, PerGrade }
 import ./pipes { Pipe }
 import ./pumps { Pump }
 import ./wire { Request }
@@ -51,8 +52,7 @@ pub spec fn pump_obeyed(request: Request, address: Int, before: Pump, after: Pum
 spec fn may_change_phase(request: Request, address: Int, before: Pump, after: Pump) -> Bool {
   (command, is_named) = (request.command, is_for(request, address))
   match (before.phase, after.phase) {
-    (:idle, :authorized(terms)) =>
-      command == "AUTH" and is_named and argument(request, 0) == some(terms.limit)
+    (:idle, :authorized(terms)) => command == "AUTH" and is_named and asks_for(request, terms)
     (:authorized(_), :idle) => command == "STOP"
     (:fueling(earlier), :finished(sale, :stop)) => command == "STOP" and sale == earlier
     (:fueling(earlier), :finished(sale, :hangup)) =>
@@ -97,6 +97,81 @@ spec fn is_setting(request: Request, command: Str, fuel: Str, value: Int) -> Boo
     and request.arguments[0] == fuel
 }
 
+// ## An authorization's terms
+
+// The authorization has the request's amount and each of its terms, and no others.
+pub spec fn asks_for(request: Request, terms: Authorization) -> Bool {
+  is_valid_authorization(request)
+    and argument(request, 0) == some(terms.limit)
+    and are_terms_of(request.arguments[1..], terms)
+}
+
+pub spec fn are_terms_of(words: [Str], terms: Authorization) -> Bool {
+  (every word in words { is_term_of(word, terms) })
+    and (terms.preset is none or mentions(words, "preset"))
+    and (terms.grades is none or mentions(words, "grades"))
+    and (terms.discount is none or mentions(words, "discount"))
+    and (terms.ticks_left is none or mentions(words, "expires"))
+}
+
+pub spec fn term_name(word: Str) -> Str { word.cut('=').0 }
+
+spec fn mentions(words: [Str], name: Str) -> Bool {
+  any word in words { term_name(word) == name }
+}
+
+pub spec fn is_term_of(word: Str, terms: Authorization) -> Bool {
+  value = word.cut('=').1 else return false
+  number = value.parse_digits(10) else 0
+  match term_name(word) {
+    "preset" => terms.preset is some(volume) and volume == number
+    "grades" => terms.grades is some(named) and lists_just(value.parts(','), named)
+    "discount" => terms.discount is some(tenths) and tenths == number
+    "expires" => terms.ticks_left is some(ticks) and ticks * 100 == number * 1000
+    else => false
+  }
+}
+
+spec fn octane(part: [u8]) -> Int { part.parse_digits(10) else 0 }
+
+pub spec fn lists_just(parts: [[u8]], named: PerGrade<Bool>) -> Bool {
+  every grade: Grade {
+    named[Int(grade)] == any part in parts { octane(part) == grade.octane }
+  }
+}
+
+pub spec fn is_valid_authorization(request: Request) -> Bool {
+  argument(request, 0) is some(cents)
+    and 1 <= cents <= 999_999
+    and are_valid_terms(request.arguments[1..])
+}
+
+pub spec fn are_valid_terms(words: [Str]) -> Bool {
+  every i in 0..words.size {
+    is_valid_term(words[i]) and every j in 0..i { term_name(words[j]) != term_name(words[i]) }
+  }
+}
+
+pub spec fn is_valid_term(word: Str) -> Bool {
+  value = word.cut('=').1 else return false
+  number = value.parse_digits(10) else 0
+  match term_name(word) {
+    "preset" => 1 <= number <= 9_999_999
+    "grades" => are_different_grades(value.parts(','))
+    "discount" => 1 <= number <= 9_999
+    "expires" => 1 <= number <= 3_600
+    else => false
+  }
+}
+
+// Even an empty list has one part, which isn't a grade.
+pub spec fn are_different_grades(parts: [[u8]]) -> Bool {
+  every i in 0..parts.size {
+    octane(parts[i]) is 87 | 89 | 91 | 93
+      and every j in 0..i { octane(parts[j]) != octane(parts[i]) }
+  }
+}
+
 // ## Valid requests
 // A server that refused or ignored everything would keep the rules above.
 
@@ -110,7 +185,10 @@ spec fn is_valid_at(request: Request, address: Int, pump: Pump) -> Bool {
   is_named = is_for(request, address)
   is_addressed = is_for_or_all(request, address)
 
-  (has_form(request, "AUTH", 1) and is_named and pump.phase is :idle and 1 <= first <= 999_999)
+  (request.command == "AUTH"
+      and is_named
+      and pump.phase is :idle
+      and is_valid_authorization(request))
     or (has_form(request, "COLLECT", 1)
       and is_named
       and pump.phase is :finished(_, _)
@@ -157,7 +235,7 @@ pub spec fn rig_was_heard(request: Request, forecourt: Forecourt) -> Bool {
 // What a pump is like once it has accepted the register's request.
 spec fn took_effect(request: Request, pump: Pump) -> Bool {
   match request.command {
-    "AUTH" => pump.phase is :authorized(terms) and argument(request, 0) == some(terms.limit)
+    "AUTH" => pump.phase is :authorized(terms) and asks_for(request, terms)
     "COLLECT" => pump.phase is :idle
     "PRICE" => every grade: Grade {
       if argument(request, 0) == some(grade.octane) {

@@ -1,5 +1,6 @@
 // The parts of a request, which is a line of words: an address, a command and its arguments.
 import ./authorizations { Authorization, Discount, Expiry, Preset, ticks_per_second }
+import ./commands
 import ./forecourts { Address }
 import ./fuels { Fuel, Grade, PerGrade }
 import ./money { Limit }
@@ -44,9 +45,18 @@ pub fn Request.two_arguments(self) -> (Str, Str) {
 
 // Reads an amount, and the terms that follow it. Each is `name=value`, and may come once.
 pub fn Request.authorization(self) -> Authorization {
+  claim succeeds == commands.is_valid_authorization(self)
+  claim if succeeds { commands.asks_for(self, result) }
+
   [cents, ..] = @arguments[..] else fail Refusal.args
   var terms = Authorization { limit: Limit.of(number(cents)) else fail Refusal.args }
-  for word in @arguments[1..] { add_term(edit terms, word) }
+  words = @arguments[1..]
+  for at, word in words {
+    invariant commands.are_valid_terms(words[..at]) and commands.are_terms_of(words[..at], terms)
+
+    add_term(edit terms, word)
+  }
+
   terms
 }
 
@@ -73,8 +83,14 @@ pub fn grade(word: Str) -> Grade {
 
 // Reads a list of different grades, such as "89,87".
 fn grades(word: Str) -> PerGrade<Bool> {
+  claim succeeds == commands.are_different_grades(word.parts(','))
+  claim if succeeds { commands.lists_just(word.parts(','), result) }
+
   var named = [false; 4]
-  for octane in word.split(',') {
+  for at, octane in word.split(',').list() {
+    invariant commands.are_different_grades(word.parts(',')[..at])
+    invariant commands.lists_just(word.parts(',')[..at], named)
+
     edit is_named = named[Int(grade(octane))]
     if is_named { fail Refusal.args }
     is_named = true
