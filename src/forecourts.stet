@@ -1,4 +1,5 @@
 // The whole forecourt as one plain value, and what happens to it as time passes.
+import ./blender { Valves }
 import ./changes { lost, meters, pump_ran, tests_are_postponed, time_passed, was_served }
 import ./fuels { Fuel, Grade, Mix, Pressures }
 import ./pipes { Pipe }
@@ -81,6 +82,15 @@ pub fn Forecourt.restart(edit self) {
 
 pub fn Forecourt.advance(edit self, ticks: Int) {
   claim time_passed(old self, self, max(ticks, 0))
+
+  // **The harm.** A prepayment that has had its time isn't there for whoever comes next.
+  claim every i in 0..pump_count {
+    if old @pumps[i].phase is :authorized(terms)
+        and terms.ticks_left is some(left)
+        and left <= ticks {
+      @pumps[i].phase is not :authorized(_)
+    }
+  }
 
   // In real time, a panic here would end the server. A lifetime total would have to pass 2^63.
   claim never panics except [pumps.Total.count]
@@ -179,6 +189,12 @@ fn Forecourt.total_openings(self, last_read: Pressures) -> (Size, Size) {
 fn Supply.serve(edit self, edit pump: Pump, last_read: Pressures) {
   claim pump_ran(old pump, pump, self, 1)
   claim if @pressures() == last_read { was_served(old pump, pump, self) }
+
+  // A tank gives nothing to a pump that didn't count toward its pipe's opening.
+  spec open = if (old self).can_serve(old pump) { (old pump).valves(last_read) } else { Valves {} }
+
+  claim if open.low == 0 { @low.stock == old @low.stock }
+  claim if open.high == 0 { @high.stock == old @high.stock }
 
   if @can_serve(pump) {
     drawn = pump.dispense(last_read, @pressures(), Mix { low: @low.stock, high: @high.stock })

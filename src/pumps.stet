@@ -290,9 +290,12 @@ pub fn Pump.dispense(edit self, last_read: Pressures, actual: Pressures, stock: 
     result == Mix {}
   }
 
-  // Nobody gets fuel without squeezing the trigger, or gets a blend that has failed.
+  // Nobody gets fuel without squeezing the trigger, or gets a blend that has failed or a grade
+  // that's barred.
   claim if result.volume() > 0 {
-    old @nozzle is :lifted(grade, some(_)) and not old @is_locked(grade)
+    old @nozzle is :lifted(grade, some(_))
+      and not old @is_locked(grade)
+      and is_owed(old @phase, grade)
   }
 
   // A customer who is authorized and squeezing gets fuel, unless their sale has to end. A fuel

@@ -25,6 +25,9 @@ pub type Sale {
 pub Sale is store.Row
 
 pub fn Sale.new(grade: Grade, posted: Price, terms: Authorization) -> Sale {
+  // **The harm.** A discount never raises the price, or takes off more than it says.
+  claim posted - (terms.discount else 0) <= result.price <= posted
+
   price = max(posted - (terms.discount else 0), 1)
   discount: Reduction? = if terms.discount is none { none } else { posted - price }
   Sale { grade, price, limit: terms.limit, preset: terms.preset, discount }
@@ -52,6 +55,14 @@ pub fn Sale.stops_at_preset(self) -> Bool {
 
 // How much more fuel the authorization allows.
 pub fn Sale.room(self) -> Volume {
+  // The claims on landing go by this, so it's just what's left to the nearer of the two.
+  spec to_limit = money.volume_for(@limit, @price) - @fuel.low - @fuel.high
+
+  claim match @preset {
+    some(most) => result == min(to_limit, most - @fuel.low - @fuel.high)
+    none => result == to_limit
+  }
+
   paid_for = money.volume_for(@limit, @price)
   min(paid_for, @preset else paid_for) - @volume()
 }
