@@ -1,6 +1,6 @@
 # Blending fuel pumps
 
-A simulated forecourt, for developers of a filling station's register. Its 32 pumps blend four grades (87, 89, 91 and 93 octane) from two shared tanks, `low` and `high`. They slow down to land on a prepaid amount, and hold each sale until it's collected. Your register talks to one TCP port, and your tests play the customers on another, the *rig*.
+A simulated forecourt, for developers of a filling station's register. Its 32 pumps blend four grades (87, 89, 91 and 93 octane) from two shared tanks, `low` and `high`. They slow down to land on a prepaid amount or a preset volume, and hold each sale until it's collected. Your register talks to one TCP port, and your tests play the customers on another, the *rig*.
 
     stet build
     tmp/main --listen 127.0.0.1:7000 --rig 127.0.0.1:7001 --clock manual
@@ -28,7 +28,7 @@ A request is one line: an address, a command and its arguments. The address is a
 | The register sends | What it does |
 |-|-|
 | `N POLL` | Returns the pump's state, as below |
-| `N AUTH cents` | Authorizes one sale, of 1 to 999999 cents. For pay-later, use a high limit |
+| `N AUTH cents [terms]` | Authorizes one sale, of 1 to 999999 cents, on any of the terms below. For pay-later, use a high limit |
 | `N STOP`, `* STOP` | Ends a running sale, or withdraws an unused authorization. Poll to see which |
 | `N COLLECT number` | Returns that finished sale, and frees the pump |
 | `N PRICE grade price`, `* PRICE …` | Posts a price, from 1 to 9999. A sale whose fuel has begun to flow keeps its own |
@@ -38,13 +38,24 @@ A request is one line: an address, a command and its arguments. The address is a
 | `N TOTALS grade` | Returns the lifetime `sales= volume= amount=`. A sale counts from when it finishes |
 | `* TANK fuel` | Returns `stock= pressure= testing=yes\|no verdict=untested\|passed\|failed` |
 
+An `AUTH` may have each of these terms once, in any order, as in `1 AUTH 5000 grades=87,89 expires=60`. They belong to that one authorization and its sale. A term that's unknown, repeated, malformed or out of range gets `ERR args`, even at a busy pump.
+
+| Term | What it does |
+|-|-|
+| `preset=millilitres` | From 1 to 9999999. If that's less than the money buys, the sale lands on it and ends with `preset`. Otherwise it ends with `limit` |
+| `grades=87,89` | One to four different grades. Any other gives no fuel, as at a pump that isn't authorized, and the customer can hang up and choose again. `GRADES` isn't affected |
+| `discount=tenths` | From 1 to 9999. It comes off the price that's posted when fuel begins to flow, and never brings it under 1. The charge, the volume that the money buys and the totals go by that price |
+| `expires=seconds` | From 1 to 3600. If no fuel has flowed in that much of the forecourt's time, the authorization is withdrawn and leaves no sale. A sale that has begun never expires |
+
 A poll returns one of these. Sales are numbered from 1 at each pump.
 
     idle nozzle=up|down
     calling nozzle=up grade=
-    authorized nozzle=up|down [grade=] limit=
-    fueling nozzle=up sale= grade= price= limit= volume= amount= low= high=
-    finished nozzle=up|down sale= … high= end=limit|hangup|stop|blend|supply|power
+    authorized nozzle=up|down [grade=] limit= [preset=] [grades=] [discount=] [expires=]
+    fueling nozzle=up sale= grade= price= limit= [preset=] [discount=] volume= amount= low= high=
+    finished nozzle=up|down sale= … high= end=limit|preset|hangup|stop|blend|supply|power
+
+A term is shown only if it was given. `grades=` is ascending, and `expires=` is the seconds left, rounded up. In a sale, `price=` is what's charged, and `discount=` is what was really taken off, which may be 0.
 
 | The rig sends | What it does |
 |-|-|
@@ -58,35 +69,41 @@ A poll returns one of these. Sales are numbered from 1 at each pump.
 The reasons for `ERR` are `args`, `address`, `busy` (the pump has an authorization or a sale), `collected`, `nosale`, `lifted` and `hung`, and none of those changes anything. After `ERR down` (it couldn't save) or a lost reply, poll to see what happened. It's safe to repeat a `COLLECT`, but the sale is only returned once, so record it from the poll first. A line that isn't a command of that port gets `? ERR unknown`, and the connection is closed.
 
 ## How the pumps behave
-- **Blending.** Each customer lowers the pressure for the others. A pump makes up its ratio's error every 100 ms, and slows one fuel when the other can't keep up. If the high-octane fuel would stray over 25 mL from its share, the sale ends with `blend`, and that grade is off sale at that pump until a `RESET`. To see it, send `* PRESSURE high 0` during a sale of 89.
-- **Landing.** The flow tapers over the last 1.3 L, and the last 120 mL come at 3.6 L/min. The charge is rounded to the nearest cent.
+- **Blending.** Each customer lowers the pressure for the others. A pump makes up its ratio's error every 100 ms, and slows one fuel when the other can't keep up. If the high-octane fuel would stray over 25 mL from its share, the sale ends with `blend`, and that grade is off sale at that pump until a `RESET`. To see it, send `* PRESSURE high 0` during a sale of 89. The tolerance is the same under any terms, so a blend of up to 75 mL may be all of one fuel.
+- **Landing.** The flow tapers over the last 1.3 L before the limit or the preset, and the last 120 mL come at 3.6 L/min. The charge is rounded to the nearest cent.
 - **Empty tanks.** Sales that need the fuel end with `supply`, and its grades are off sale until it's restocked.
-- **Leaks.** Once every nozzle has been down for 10 s, each pipe is sealed for 6 s. A lifted nozzle cuts that short at once, however briefly it's up. A leak of 190 mL a minute or more fails, which shuts the pipe until it passes a later test.
-- **Restarts.** A running sale ends with `power` and is held. Everything else is kept.
+- **Leaks.** Once every nozzle has been down for 10 s, each pipe is sealed for 6 s. A lifted nozzle cuts that short at once, however briefly it's up. A leak of 190 mL a minute or more fails, which shuts the pipe until it passes a later test. A pipe under 100 kPa isn't tested, and keeps its last verdict.
+- **Restarts.** A running sale ends with `power` and is held. Everything else is kept, including an authorization's terms and the time that it has left.
 
 ## What's proved
 Every change to the saved forecourt is a command, the passing of time or a restart, and goes through one function in src/state.stet. src/commands.stet and src/changes.stet say what each may do.
 
 **Sales**
 - A sale never costs more than its authorization, and one that ends with `limit` costs exactly that. The charge is within half a cent of volume times price.
-- A sale begins only under an authorization, at the price that's posted when its first fuel flows, and keeps that price. It gains fuel only while its trigger is squeezed, and its end leaves the nozzle dead until it's hung up.
+- A sale begins only under an authorization, at the price that's posted when its first fuel flows, less that authorization's discount and never under 1. It keeps that price. It gains fuel only while its trigger is squeezed, and its end leaves the nozzle dead until it's hung up.
 - A finished sale stays as it is until the register sends `COLLECT` with that pump's address and its number, and the pump can't be authorized meanwhile.
 - A pump's totals start at zero, grow by exactly each sale as it finishes, and move in no other way.
-- The last 120 mL before a sale's limit come no faster than 3.6 L/min.
+- The last 120 mL before a sale's limit or preset, whichever is first, come no faster than 3.6 L/min.
+
+**Terms**
+- A sale has its authorization's preset, and never passes it. One that ends with `preset` has exactly that volume, which is less than its money buys. One that ends with `limit` has all that its money buys.
+- No sale is of a grade that its authorization bars. A customer who chooses such a grade opens no valve and feeds no leak.
+- A sale records what its discount really took off, and has no discount unless its own authorization did.
+- Each tick in which no sale begins takes 100 ms off an authorization's time, whatever the customer does, and nothing puts any back. The last tick withdraws it, and changes nothing else at that pump. Time never withdraws one sooner, or one that has no expiry.
 
 **Commands**
-- Only the register's `AUTH` for that pump makes an authorization, for the amount that it names. A posted price changes only by a `PRICE` for that pump (or `*`) and grade, to the price that it names.
+- Only the register's `AUTH` for that pump makes an authorization, with the amount and the terms that it names, and no others. One with a bad term is refused. A posted price changes only by a `PRICE` for that pump (or `*`) and grade, to the price that it names.
 - A command leaves every pump that it doesn't address just as it was, with its totals and any held sale. A refused one changes nothing.
 - A valid `AUTH`, `COLLECT`, `PRICE`, `STOP` or `RESET` isn't refused, and takes effect. So do the rig's commands for nozzles, tanks and pipes, if they're accepted.
 - A restart ends each running sale where it was, and keeps the rest of each pump.
 
 **Blends and grades**
 - A blend is always within 25 mL of its recipe, and 87 and 93 have none of the other fuel. That's because each tick's fuel is checked before it's delivered, and a blend is stopped only if that fuel would break this.
-- A grade is off sale exactly when one of its own fuels is empty or has failed a leak test, or that pump has stopped that blend and hasn't been reset. Time ends a sale only at its limit, or for such trouble with its own grade.
-- In a tick in which the pressures hold steady, a customer who is authorized and squeezing gets fuel or has their blend stopped, if their grade is on sale and either of its fuels has 3 kPa.
+- A grade is off sale exactly when one of its own fuels is empty or has failed a leak test, or that pump has stopped that blend and hasn't been reset. Time ends a sale only at its limit or preset, or for such trouble with its own grade.
+- In a tick in which the pressures hold steady, a customer who is authorized for their grade and squeezing gets fuel or has their blend stopped, if that grade is on sale and either of its fuels has 3 kPa. That includes the last tick before an expiry.
 
 **Tanks and leaks**
-- A tank falls by exactly what the sales gained and its leak lost, and changes otherwise only by `STOCK`. A leak loses its rate in each tick that sells its fuel, never more, and nothing while nobody is squeezing for that fuel.
+- A tank falls by exactly what the sales gained and its leak lost, and changes otherwise only by `STOCK`. A leak loses its rate in each tick that sells its fuel, never more, and nothing while nobody who is entitled to that fuel is squeezing for it.
 - No leak test is running while a nozzle is up, even between ticks. A lifted nozzle starts the wait over.
 - A pipe that can be tested is tested from the 10th idle second to the 16th. Only a whole test changes its verdict, which fails exactly the leaks of 190 mL a minute or more. No sale gains fuel from a pipe that has failed.
 
@@ -94,11 +111,12 @@ Every change to the saved forecourt is a command, the passing of time or a resta
 
 ## What's checked as it runs
 - Each tick's fuel, against the tolerance.
-- Saved data, as it's read: no sale is over its limit or out of tolerance.
+- Saved data, as it's read: no sale is over its limit or its preset, or out of tolerance.
 
 ## What's only tested
-- That sales reach their limits or are stopped while the pressures change, and that the controller holds a blend on a busy forecourt.
-- The flow that each notch gives, and how the customers lower the pressure.
-- The protocol: splitting a line, that each port takes just its own commands, the reason for each refusal or grade that's off sale, that valid rig commands are accepted, the limits on a connection, and that every reply prints the right pump's numbers.
+- That sales reach their limits or presets or are stopped while the pressures change, and that the controller holds a blend on a busy forecourt.
+- The flow that each notch gives, and how the customers lower the pressure, including that one with a barred grade doesn't.
+- The protocol: splitting a line, that each port takes just its own commands, the reason for each refusal or grade that's off sale, that valid rig commands are accepted, the limits on a connection, and that every reply prints the right pump's numbers and terms.
 - That the server applies a restart as it starts, that the real clock ticks on time, and that a command takes effect between its request and its reply.
+- That data which was saved before there were terms still opens.
 - Clients that race, that sales and totals survive crashes, power failures and a full disk, and that a crash loses the reply to at most one change on each connection.
