@@ -144,7 +144,10 @@ fn Forecourt.tick(edit self) {
 
   spec settled = self
   for at, edit pump in @pumps {
+    // A later pump only drains the tanks, so what was true of the earlier ones stays true.
     invariant every i in 0..at { pump_ran(settled.pumps[i], @pumps[i], @supply, 1) }
+
+    // The pressures are fixed for the whole loop.
     invariant if settled.supply.pressures() == last_read {
       every i in 0..at { was_served(settled.pumps[i], @pumps[i], @supply) }
     }
