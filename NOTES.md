@@ -1,10 +1,11 @@
 # Notes
 
 ## Open questions
-None.
+- **What should `LIMIT` do if the sale already has more fuel than the new amount buys?** The ticket allows any lower limit, but that one would break rule 1 or rule 2, since fuel can't be taken back. So it's refused with a new reason, `ERR exceeded`, and the sale runs on under its old limit until the register sends `STOP`. The pump could instead stop the sale itself, but the ticket says that no refusal changes anything.
+- **Should a limit that's equal to the polled `amount=` always be accepted?** It's judged by the millilitre, so it's refused if the amount was rounded down and the fuel is past where a sale for that amount lands. A cent more is always enough. To accept it, a sale would have to be allowed more fuel than its limit buys.
 
 ## Rules that must always hold
-1. I'm never charged more than was authorized. If I keep squeezing I land on exactly that amount, or on exactly my preset if that comes first.
+1. I'm never charged more than was authorized, by the `AUTH` or the latest `LIMIT` that was accepted. If I keep squeezing I land on exactly that amount, or on exactly my preset if that comes first.
 2. I pay the price that was posted when my fuel began to flow, less my own discount and nobody else's, for the fuel that I got.
 3. A finished sale waits, unchanged, until the register collects it. It's collected once, and the pump sells nothing meanwhile.
 4. The sales add up exactly to the lifetime totals, even across a crash.
@@ -12,6 +13,8 @@ None.
 6. Trouble with one fuel or one blend leaves the other grades on sale.
 7. A leak test never runs while anyone has a nozzle up, and a pipe that failed one gives no fuel.
 8. I never get fuel outside my authorization's terms: none past its preset, none of a grade that it bars, and none if it has expired.
+9. A fill whose limit was changed is still one sale at one price, and is counted once in the totals.
+10. A limit changes only when the register sends `LIMIT` to that pump.
 
 ## Other rules
 - The protocol is a line protocol of our own, and not a maker's or IFSF. The register and the tests have a port each.
@@ -26,6 +29,8 @@ None.
 - An expiry counts the forecourt's ticks of 100 ms. It runs on whatever keeps the fuel from flowing, such as a barred grade, a grade that's off sale or a dead pipe. It stands still while the server is down or can't save. With the real clock, the first tick may come at once, so it can fall up to 100 ms early.
 - A term's name is in lower case, and its numbers are written like any other argument's: digits alone, with leading zeros allowed.
 - `grades=` is shown whenever it was given, even if it names all four.
+- A new limit that buys just the fuel that a sale already has ends it at once with `limit`, even if the trigger is released.
+- A new limit may be as near as the register likes. The flow drops at the next tick to what it would be that near, with no taper before it.
 - After a sale ends, its nozzle gives nothing until it's hung up and lifted again, even if the pump has been authorized anew.
 - Hanging up before any fuel has flowed keeps the authorization, so the customer can choose another grade. An unused one leaves no sale.
 - A customer may choose a grade that's off sale, and the pump may be authorized. Nothing flows until the grade is back.
