@@ -4,7 +4,7 @@ import server/store
 import ./authorizations { Authorization, TicksLeft }
 import ./blender { Notch, Valves }
 import ./fuels { Fuel, Grade, Mix, PerGrade, Pressures }
-import ./money { Price }
+import ./money { Limit, Price }
 import ./refusal { Refusal }
 import ./sales { Sale }
 
@@ -182,6 +182,22 @@ pub fn Pump.authorize(edit self, terms: Authorization) {
   @phase = :authorized(terms)
 }
 
+// Changes the limit of an unused authorization or a running sale.
+pub fn Pump.set_limit(edit self, limit: Limit) {
+  match @phase {
+    :idle => fail Refusal.nosale
+    :authorized(terms) => @phase = :authorized(Authorization { ..terms, limit })
+    :fueling(current) => {
+      sale = current.with_limit(limit) else fail Refusal.exceeded
+      @phase = :fueling(sale)
+
+      // A tick only ends a sale that it gives fuel to, so a full one can't be left to that.
+      if sale.room() == 0 { @end_sale(landing(sale)) }
+    }
+    :finished(_, _) => fail Refusal.finished
+  }
+}
+
 // Withdraws an unused authorization, or ends a running sale.
 pub fn Pump.stop(edit self) {
   claim @phase is :idle | :finished(_, _)
@@ -351,11 +367,14 @@ pub fn Pump.dispense(edit self, last_read: Pressures, actual: Pressures, stock: 
     return Mix {}
   }
 
-  if sale.room() == 0 {
-    @end_sale(if sale.stops_at_preset() { :preset } else { :limit })
-  }
+  if sale.room() == 0 { @end_sale(landing(sale)) }
 
   drawn
+}
+
+// How a sale ends when it has no more room.
+fn landing(sale: Sale) -> Ending {
+  if sale.stops_at_preset() { :preset } else { :limit }
 }
 
 // **The landing.** A sale ends with `preset`, at exactly that volume, if that's less than its money

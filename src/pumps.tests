@@ -1,5 +1,3 @@
-import ./money { Limit }
-
 const full_pressure = Pressures { low: 300, high: 300 }
 const no_high_pressure = Pressures { low: 300, high: 0 }
 const plenty = Mix { low: 1_000_000, high: 1_000_000 }
@@ -102,4 +100,80 @@ test "a blend that loses a fuel is stopped and locked, until it's unlocked" {
   pump.unlock_blends()
   pump.run(5)
   expect pump.phase is :fueling(_)
+}
+
+// At this price, a cent buys a litre.
+test "a new limit is judged by the fuel that it buys, and not by the rounded charge" {
+  var pump = Pump()
+  pump.set_price(:regular, 10)
+  pump.start(:regular, 2000)
+  pump.run(16)
+  expect pump.sale().volume() == 1056 and pump.sale().amount() == 1
+  expect pump.set_limit(1) fails :exceeded
+  pump.set_limit(2)
+  pump.run(100)
+  expect pump.total(:regular) == Total { sales: 1, volume: 2000, amount: 2 }
+}
+
+test "a limit that the sale has passed is refused, and the sale runs on under its old one" {
+  var pump = Pump()
+  pump.start(:regular, 2000)
+  pump.run(50)
+  expect pump.sale().amount() == 528
+  before = pump
+  expect pump.set_limit(each(1, 527)) fails :exceeded
+  expect pump == before
+  pump.run(300)
+  expect pump.total(:regular) == Total { sales: 1, volume: 12_508, amount: 2000 }
+}
+
+test "a limit that buys just the fuel so far ends the sale at once, squeezed or not" {
+  var pump = Pump()
+  pump.set_price(:midgrade, 2000)
+  pump.start(:midgrade, 2000)
+  pump.run(5)
+  if each(false, true) { pump.set_trigger(none) }
+  pump.set_limit(66)
+  expect pump.phase is :finished(_, :limit) and pump.nozzle is :spent
+  expect pump.set_limit(2000) fails :finished
+  pump.run(5)
+  expect pump.total(:midgrade) == Total { sales: 1, volume: 330, amount: 66 }
+}
+
+test "a limit that's lowered to just ahead of a sale at full flow is landed on gently" {
+  var pump = Pump()
+  pump.start(:regular, 2000)
+  pump.run(50)
+  pump.set_limit(530)
+  for volume in [3306, 3312, 3315] {
+    pump.run(1)
+    expect pump.sale().volume() == volume
+  }
+
+  expect pump.phase is :finished(_, :limit) and pump.sale().amount() == 530
+}
+
+type FarLimit = Int where 400 <= it <= 3_000
+type FewTicks = Int where 0 <= it <= 10
+
+// Ten ticks don't bring a sale near enough to any of these limits to slow it down.
+test "a sale whose limit is changed goes on tick for tick as one that was authorized for it" (
+  grade: Grade,
+  first: FarLimit,
+  second: FarLimit,
+  ticks_before: FewTicks,
+) {
+  var changed = Pump(), plain = Pump()
+  changed.start(grade, first)
+  plain.start(grade, second)
+  changed.run(ticks_before)
+  plain.run(ticks_before)
+  changed.set_limit(second)
+  for _ in 0..400 {
+    changed.run(1)
+    plain.run(1)
+    expect changed == plain
+  }
+
+  expect changed.phase is :finished(_, :limit)
 }

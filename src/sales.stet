@@ -33,6 +33,12 @@ pub fn Sale.new(grade: Grade, posted: Price, terms: Authorization) -> Sale {
   Sale { grade, price, limit: terms.limit, preset: terms.preset, discount }
 }
 
+// Returns none if the sale already has more fuel than that limit buys.
+pub fn Sale.with_limit(self, limit: Limit) -> Sale? {
+  if @volume() > money.volume_for(limit, @price) { return none }
+  Sale { ..self, limit }
+}
+
 pub fn Sale.volume(self) -> Int { @fuel.volume() }
 
 // What the customer owes, in cents.
