@@ -3,14 +3,16 @@ import ./authorizations { Authorization }
 import ./commands
 import ./forecourts { Forecourt }
 import ./fuels { Grade }
-import ./money { Price }
+import ./money { Limit, Price }
 import ./pumps { Pump }
 import ./refusal { Refusal }
 import ./sales { Sale }
 import ./wire { Request }
 
 // Whether it's one of the commands that `run` carries out.
-pub fn can_run(command: Str) -> Bool { command is "AUTH" | "COLLECT" | "PRICE" | "STOP" | "RESET" }
+pub fn can_run(command: Str) -> Bool {
+  command is "AUTH" | "LIMIT" | "COLLECT" | "PRICE" | "STOP" | "RESET"
+}
 
 // Answers a request that only reads, or returns none if it isn't one. An answer is what follows
 // "OK" in the reply.
@@ -61,6 +63,10 @@ pub fn run(edit forecourt: Forecourt, request: Request) -> Text {
     "AUTH" => {
       terms = request.authorization()
       forecourt.pump(request.pump()).authorize(terms)
+    }
+    "LIMIT" => {
+      limit = Limit.of(wire.number(request.one_argument())) else fail Refusal.args
+      forecourt.pump(request.pump()).set_limit(limit)
     }
     "COLLECT" => {
       number = wire.number(request.one_argument())

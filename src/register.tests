@@ -227,3 +227,33 @@ test "a bad term is refused, even at a busy pump, and changes nothing" {
   expect forecourt.ask("7 AUTH 1000 preset=1") == "ERR busy"
   expect forecourt == before
 }
+
+test "a bad amount for a limit is refused, whatever the pump is doing, and changes nothing" {
+  var forecourt = Forecourt {}
+  for line in ["2 AUTH 1000", "3 AUTH 1000", "4 AUTH 1"] { expect forecourt.ask(line) == "" }
+  for address in [3, 4] { forecourt.serve_customer(address, :regular, 5) }
+  before = forecourt
+  for index, state in ["idle", "authorized", "fueling", "finished"] {
+    expect forecourt.ask("{index + 1} POLL").starts_with(state)
+    for amount in ["", "0", "-5", "+500", "5.00", "1000000", "99999999999999999999", "500 500"] {
+      expect forecourt.ask("{index + 1} LIMIT {amount}") == "ERR args"
+    }
+  }
+
+  for address in ["*", "0", "33"] { expect forecourt.ask("{address} LIMIT 500") == "ERR address" }
+  expect forecourt == before
+}
+
+test "a limit may be at either end of its range, or the same as before" {
+  var forecourt = Forecourt {}
+  expect forecourt.ask("32 AUTH 1000") == ""
+  for limit in [1000, 1, 999_999] {
+    expect forecourt.ask("32 LIMIT {limit}") == ""
+    expect forecourt.ask("32 POLL") == "authorized nozzle=down limit={limit}"
+  }
+
+  forecourt.serve_customer(32, :regular, 5)
+  before = forecourt
+  expect forecourt.ask("32 LIMIT 999999") == ""
+  expect forecourt == before
+}
