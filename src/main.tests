@@ -535,6 +535,33 @@ test "when registers race with different terms, the sale has the winner's and no
   })
 }
 
+test "when new limits race with each other and the sale's end, it lands on one that was accepted" {
+  with_server(() => {
+    start_fueling(1, 87, 100)
+    play(["* ADVANCE 500"])
+    simulate(only: [], () => {
+      limits = [200, 300, 1]
+      (replies, _) = tasks.all(
+        () => tasks.map_index(3, i => send("register-{i}", "1 LIMIT {limits[i]}")),
+        () => play(["* ADVANCE 60000"]),
+      )
+      for i, reply in replies {
+        expect reply == "1 ERR finished" or reply == if i < 2 { "1 OK" } else { "1 ERR exceeded" }
+      }
+
+      sale = register("1 COLLECT 1")
+      (volume, amount) = (field(sale, "volume"), field(sale, "amount"))
+      expect sale.ends_with("end=limit") and amount == field(sale, "limit")
+      match limits.find(amount) {
+        some(winner) => expect replies[winner] == "1 OK"
+        none => expect amount == 100 and not replies.has("1 OK")
+      }
+
+      expect register("1 TOTALS 87") == "1 OK sales=1 volume={volume} amount={amount}"
+    })
+  })
+}
+
 // Returns how many ticks' worth of full flow pump 1 gained during `pass_time`, and how many ticks
 // that took by the scene's clock.
 fn ticks_of_flow(pass_time: fn()) -> (Int, Int) {
@@ -723,6 +750,23 @@ test "whatever fails, a sale is counted once, and matches what left the tank" {
     if sale.starts_with("1 OK") {
       expect totals == "1 OK sales=1 volume={field(sale, "volume")} amount={field(sale, "amount")}"
     }
+  })
+}
+
+// At this price the sale has just what 81 cents buy, so that limit ends it, and the other doesn't.
+test "whatever fails, a running sale keeps a limit that was accepted, and is counted once" {
+  with_server(() => {
+    limit = each(81, 2000)
+    expect register("1 PRICE 87 2500") == "1 OK"
+    start_fueling(1, 87, 500)
+    play(["* ADVANCE 500"])
+    reply = simulate(() => register("1 LIMIT {limit}"))
+
+    expect send("after", "1 STOP") == "1 OK"
+    sale = send("after", "1 COLLECT 1")
+    expect field(sale, "limit") == limit or (field(sale, "limit") == 500 and reply != "1 OK")
+    expect sale.ends_with("end=limit") == (field(sale, "limit") == 81)
+    expect send("after", "1 TOTALS 87") == "1 OK sales=1 volume=324 amount=81"
   })
 }
 

@@ -22,7 +22,11 @@ fn field(answer: Str, name: Str) -> Int {
   word.trim_prefix("{name}=").to_int() else panic("{name} isn't a number")
 }
 
-// An authorization, as the register sent it.
+fn volume_bought(cents: Int, price: Int) -> Int {
+  (F64(cents * 10_000) / F64(price)).round().to_int() else panic("no volume")
+}
+
+// An authorization, as the register sent it, with the latest limit that was accepted.
 type Offer {
   limit: Int,
   preset: Int? = none,
@@ -97,7 +101,7 @@ fn Audit.poll(edit self, edit forecourt: Forecourt) {
   expect status.contains("limit={offer.limit}{shown.terms()} volume=")
   if offer.grades is some(grades) { expect grades.has(grade) }
 
-  paid_for = (F64(offer.limit * 10_000) / F64(price)).round().to_int() else panic("no volume")
+  paid_for = volume_bought(offer.limit, price)
   most = min(paid_for, offer.preset else paid_for)
   expect volume <= most
   expect status.ends_with(if most < paid_for { "end=preset" } else { "end=limit" })
@@ -119,6 +123,20 @@ fn Audit.collect(edit self, edit forecourt: Forecourt) {
   @held = none
   @offer = none
   @fixed_posted = none
+}
+
+// Half of a sale's new limits are within a cent of what it has cost so far.
+fn Audit.change_limit(edit self, edit forecourt: Forecourt, edit rng: random.Rng) {
+  status = forecourt.answer("{@address} POLL")
+  var limit = 1 + rng.below(200), is_due = status.starts_with("authorized")
+  if status.starts_with("fueling") {
+    if rng.below(2) == 0 { limit = max(1, field(status, "amount") - 1 + rng.below(3)) }
+    is_due = field(status, "volume") <= volume_bought(limit, field(status, "price"))
+  }
+
+  expect (forecourt.ask("{@address} LIMIT {limit}") is not none) == is_due
+  if is_due and edit @offer is some(offer) { offer.limit = limit }
+  @poll(edit forecourt)
 }
 
 fn Audit.stop(edit self, edit forecourt: Forecourt, address: Str) {
@@ -191,7 +209,7 @@ test "whatever happens, the sales keep their terms and add up to the totals and 
   seed: u32,
   is_short: Bool,
 ) {
-  has_terms = each(false, true)
+  (has_terms, limits_change) = (each(false, true), each(false, true))
   var forecourt = Forecourt {}, rng = random.new(seed)
   var audits = List.filled_by(pumps_in_use, index => Audit { address: index + 1 })
   stock = if is_short { 500 } else { 20_000_000 }
@@ -199,6 +217,7 @@ test "whatever happens, the sales keep their terms and add up to the totals and 
 
   for _ in 0..300 {
     index = rng.below(pumps_in_use)
+    if limits_change and rng.below(4) == 0 { audits[index].change_limit(edit forecourt, edit rng) }
     elapsed = take_random_step(edit forecourt, edit audits[index], edit rng, has_terms)
     for edit audit in audits {
       if edit audit.offer is some(offer) { offer.ms_left = offer.ms_left.map(ms => ms - elapsed) }

@@ -106,6 +106,21 @@ fn sell_on_the_largest_terms(server: Server) {
   }
 }
 
+// Every pump begins a sale of a dollar, and has its limit raised to the largest amount.
+fn raise_to_the_most(server: Server) {
+  for pump in 1..=pump_count { _ = ask(server.rig, "{pump} HANG") }
+  for fuel in ["low", "high"] { _ = ask(server.rig, "* STOCK {fuel} 100000000") }
+  server.start_every_pump(100)
+  _ = ask(server.rig, "* ADVANCE 500")
+  for pump in 1..=pump_count { _ = ask(server.register, "{pump} LIMIT 999999") }
+  for _ in 0..5 { _ = ask(server.rig, "* ADVANCE 3600000") }
+
+  for pump in 1..=pump_count {
+    sale = ask(server.register, "{pump} COLLECT 4")
+    if field(sale, "amount") != 999_999 { panic("a sale didn't land: {sale}") }
+  }
+}
+
 fn main() {
   manual = start("manual")
   sell_the_most(manual)
@@ -140,5 +155,6 @@ fn main() {
   if sold + left != 200_000_000 { panic("the totals don't match the tanks") }
 
   sell_on_the_largest_terms(after)
+  raise_to_the_most(after)
   if exec.stop(after.process, :term, 10s) is not :exited(0) { panic("it didn't stop cleanly") }
 }
