@@ -12,9 +12,10 @@ pub spec fn keeps_rules(before: Forecourt, after: Forecourt) -> Bool {
     and every i in 0..pump_count { keeps_sales(before.pumps[i], after.pumps[i]) }
 }
 
-// A sale keeps its terms, is counted once, and leaves a pump only as it was when it finished.
+// A sale keeps its terms or gets just a new limit, is counted once, and leaves a pump only as it
+// was when it finished.
 spec fn keeps_sales(before: Pump, after: Pump) -> Bool {
-  pumps.keeps_terms(before, after)
+  (pumps.keeps_terms(before, after) or pumps.keeps_all_but_limit(before, after))
     and pumps.totals_follow_sales(before, after)
     and (before.phase is not :finished(_, _) or after.phase == before.phase or after.phase is :idle)
 }

@@ -18,7 +18,7 @@ pub spec fn obeyed(request: Request, before: Forecourt, after: Forecourt) -> Boo
     and every i in 0..pump_count { pump_obeyed(request, i + 1, before.pumps[i], after.pumps[i]) }
 }
 
-spec fn is_for(request: Request, address: Int) -> Bool {
+pub spec fn is_for(request: Request, address: Int) -> Bool {
   request.address.parse_digits(10) is some(number) and number == address
 }
 
@@ -51,6 +51,10 @@ pub spec fn pump_obeyed(request: Request, address: Int, before: Pump, after: Pum
 
 spec fn may_change_phase(request: Request, address: Int, before: Pump, after: Pump) -> Bool {
   (command, is_named) = (request.command, is_for(request, address))
+  if command == "LIMIT" {
+    return is_named and has_limit_of(request, after) and pumps.keeps_all_but_limit(before, after)
+  }
+
   match (before.phase, after.phase) {
     (:idle, :authorized(terms)) => command == "AUTH" and is_named and asks_for(request, terms)
     (:authorized(_), :idle) => command == "STOP"
@@ -61,6 +65,12 @@ spec fn may_change_phase(request: Request, address: Int, before: Pump, after: Pu
       command == "COLLECT" and is_named and argument(request, 0) == some(before.finished_sales())
     else => false
   }
+}
+
+spec fn has_limit_of(request: Request, pump: Pump) -> Bool {
+  has_form(request, "LIMIT", 1)
+    and argument(request, 0) is some(cents)
+    and pump.limit() == some(cents)
 }
 
 spec fn may_move_nozzle(request: Request, address: Int, before: Pump, after: Pump) -> Bool {
@@ -189,6 +199,10 @@ spec fn is_valid_at(request: Request, address: Int, pump: Pump) -> Bool {
       and is_named
       and pump.phase is :idle
       and is_valid_authorization(request))
+    or (has_form(request, "LIMIT", 1)
+      and is_named
+      and 1 <= first <= 999_999
+      and pump.can_take_limit(first))
     or (has_form(request, "COLLECT", 1)
       and is_named
       and pump.phase is :finished(_, _)
@@ -207,7 +221,7 @@ pub spec fn must_accept(request: Request, forecourt: Forecourt) -> Bool {
 
 // A customer can't do the register's work.
 pub spec fn is_register_work(request: Request) -> Bool {
-  request.command is "AUTH" | "COLLECT" | "PRICE" | "STOP" | "RESET"
+  request.command is "AUTH" | "LIMIT" | "COLLECT" | "PRICE" | "STOP" | "RESET"
 }
 
 // What the forecourt is like once it has accepted the register's request.
@@ -236,6 +250,7 @@ pub spec fn rig_was_heard(request: Request, forecourt: Forecourt) -> Bool {
 spec fn took_effect(request: Request, pump: Pump) -> Bool {
   match request.command {
     "AUTH" => pump.phase is :authorized(terms) and asks_for(request, terms)
+    "LIMIT" => has_limit_of(request, pump)
     "COLLECT" => pump.phase is :idle
     "PRICE" => every grade: Grade {
       if argument(request, 0) == some(grade.octane) {

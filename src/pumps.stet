@@ -42,7 +42,7 @@ pub type Pump {
   locked: PerGrade<Bool> = [false; 4],  // the blends that it has failed to hold
 }
   claim if @phase is :fueling(sale) { @nozzle is :lifted(grade, _) and grade == sale.grade }
-  claim every method { keeps_terms(old self, self) }
+  claim every method except [set_limit] { keeps_terms(old self, self) }
   claim every method { totals_follow_sales(old self, self) }
   claim every method except [collect] {
     if old @phase is :finished(_, _) { @phase == old @phase }
@@ -51,7 +51,7 @@ pub type Pump {
   claim every method except [set_price] { @prices == old @prices }
 
   // Only `authorize` makes an authorization, and only `stop` or its expiry withdraws one.
-  claim every method except [authorize, count_down] {
+  claim every method except [authorize, count_down, set_limit] {
     if old @phase is :idle or @phase is :authorized(_) { @phase == old @phase }
   }
   claim every method except [stop, count_down] {
@@ -88,6 +88,42 @@ pub spec fn keeps_terms(before: Pump, after: Pump) -> Bool {
       and sale.fuel.high >= earlier.fuel.high
     (:fueling(_), _) => false
     else => true
+  }
+}
+
+// **A new limit.** It's the same authorization, or the same sale with the same fuel at the same
+// price. The sale runs on if it has room for more, and has landed if it hasn't.
+pub spec fn keeps_all_but_limit(before: Pump, after: Pump) -> Bool {
+  match (before.phase, after.phase) {
+    (:authorized(earlier), :authorized(terms)) => terms
+      == Authorization { ..earlier, limit: terms.limit }
+    (:fueling(earlier), :fueling(sale)) => is_same_fill(earlier, sale) and sale.room() > 0
+    (:fueling(earlier), :finished(sale, ending)) =>
+      is_same_fill(earlier, sale) and has_landed(sale, ending)
+    else => false
+  }
+}
+
+spec fn is_same_fill(earlier: Sale, later: Sale) -> Bool {
+  (later.grade, later.price, later.fuel, later.preset, later.discount)
+    == (earlier.grade, earlier.price, earlier.fuel, earlier.preset, earlier.discount)
+}
+
+// The limit of its authorization, or of the sale that's running or held.
+pub spec fn Pump.limit(self) -> Int? {
+  match @phase {
+    :idle => none
+    :authorized(terms) => terms.limit
+    :fueling(sale) | :finished(sale, _) => sale.limit
+  }
+}
+
+// Whether it has an unused authorization, or a running sale with no more fuel than this limit buys.
+pub spec fn Pump.can_take_limit(self, limit: Limit) -> Bool {
+  match @phase {
+    :authorized(_) => true
+    :fueling(sale) => sale.volume() <= money.volume_for(limit, sale.price)
+    :idle | :finished(_, _) => false
   }
 }
 
@@ -184,6 +220,18 @@ pub fn Pump.authorize(edit self, terms: Authorization) {
 
 // Changes the limit of an unused authorization or a running sale.
 pub fn Pump.set_limit(edit self, limit: Limit) {
+  claim succeeds == (old self).can_take_limit(limit)
+  claim if succeeds {
+    @limit() == some(limit) and keeps_all_but_limit(old self, self)
+  } else {
+    self == old self
+  }
+
+  // **The harm.** A customer never owes more than the new limit, or is turned away while it has a
+  // cent to spare.
+  claim if old @phase is :fueling(sale) and sale.amount() > limit { fails }
+  claim if old @phase is :fueling(sale) and sale.amount() < limit { succeeds }
+
   match @phase {
     :idle => fail Refusal.nosale
     :authorized(terms) => @phase = :authorized(Authorization { ..terms, limit })

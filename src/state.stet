@@ -4,7 +4,7 @@ import server/saved_state
 import server/store
 import ./changes
 import ./commands
-import ./forecourts { Forecourt }
+import ./forecourts { Forecourt, pump_count }
 import ./pumps
 import ./register
 import ./rig
@@ -49,6 +49,19 @@ fn apply(edit forecourt: Forecourt, event: Event) -> Text {
   }
 
   claim if event is :register(request) and commands.must_accept(request, old forecourt) { succeeds }
+
+  // **Limits.** One changes only when the register sends LIMIT to that pump.
+  claim if succeeds {
+    every i in 0..pump_count {
+      if (old forecourt).pumps[i].limit() is some(was)
+          and forecourt.pumps[i].limit() is some(now)
+          and now != was {
+        event is :register(request)
+          and request.command == "LIMIT"
+          and commands.is_for(request, i + 1)
+      }
+    }
+  }
 
   // A lifetime total, or the sum that numbers a pump's sales, would have to pass 2^63.
   claim never panics except [pumps.Total.count, prelude.Slice.sum]
