@@ -29,6 +29,7 @@ A request is one line: an address, a command and its arguments. The address is a
 |-|-|
 | `N POLL` | Returns the pump's state, as below |
 | `N AUTH cents [terms]` | Authorizes one sale, of 1 to 999999 cents, on any of the terms below. For pay-later, use a high limit |
+| `N LIMIT cents` | Changes the limit of an unused authorization or a running sale, to 1 to 999999 cents, as below |
 | `N STOP`, `* STOP` | Ends a running sale, or withdraws an unused authorization. Poll to see which |
 | `N COLLECT number` | Returns that finished sale, and frees the pump |
 | `N PRICE grade price`, `* PRICE …` | Posts a price, from 1 to 9999. A sale whose fuel has begun to flow keeps its own |
@@ -46,6 +47,14 @@ An `AUTH` may have each of these terms once, in any order, as in `1 AUTH 5000 gr
 | `grades=87,89` | One to four different grades. Any other gives no fuel, as at a pump that isn't authorized, and the customer can hang up and choose again. `GRADES` isn't affected |
 | `discount=tenths` | From 1 to 9999. It comes off the price that's posted when fuel begins to flow, and never brings it under 1. The charge, the volume that the money buys and the totals go by that price |
 | `expires=seconds` | From 1 to 3600. If no fuel has flowed in that much of the forecourt's time, the authorization is withdrawn and leaves no sale. A sale that has begun never expires |
+
+`LIMIT` gives the whole new limit, which may be higher than the old one, lower or the same. The sale slows down for it and lands on it as if it had been authorized for that, or on its preset if that now comes first. It's still one sale, with its number, price, discount and preset, and an unused authorization keeps its terms and the time that it has left. The new limit survives a restart, and ends with that authorization or sale. A bad amount gets `ERR args`, whatever the pump is doing.
+
+| `LIMIT` is refused with | When |
+|-|-|
+| `ERR nosale` | The pump has no authorization and no sale |
+| `ERR finished` | The pump holds a finished sale, so hand any extra cash back |
+| `ERR exceeded` | The sale already has more fuel than that amount buys. **It runs on under its old limit,** so send `STOP` to end it. A cent more than it has cost by then is always enough, but that cost itself may not be, since it's rounded |
 
 A poll returns one of these. Sales are numbered from 1 at each pump.
 
@@ -66,11 +75,11 @@ A term is shown only if it was given. `grades=` is ascending, and `expires=` is 
 | `* LEAK fuel rate` | Makes a pipe leak up to 100000 mL a minute. 0 mends it |
 | `* ADVANCE milliseconds` | Lets up to an hour pass at once, in multiples of 100 ms |
 
-The reasons for `ERR` are `args`, `address`, `busy` (the pump has an authorization or a sale), `collected`, `nosale`, `lifted` and `hung`, and none of those changes anything. After `ERR down` (it couldn't save) or a lost reply, poll to see what happened. It's safe to repeat a `COLLECT`, but the sale is only returned once, so record it from the poll first. A line that isn't a command of that port gets `? ERR unknown`, and the connection is closed.
+The reasons for `ERR` are `args`, `address`, `busy` (the pump has an authorization or a sale), `collected`, `nosale`, `finished`, `exceeded`, `lifted` and `hung`, and none of those changes anything. After `ERR down` (it couldn't save) or a lost reply, poll to see what happened. It's safe to repeat a `COLLECT`, but the sale is only returned once, so record it from the poll first. A line that isn't a command of that port gets `? ERR unknown`, and the connection is closed.
 
 ## How the pumps behave
 - **Blending.** Each customer lowers the pressure for the others. A pump makes up its ratio's error every 100 ms, and slows one fuel when the other can't keep up. If the high-octane fuel would stray over 25 mL from its share, the sale ends with `blend`, and that grade is off sale at that pump until a `RESET`. To see it, send `* PRESSURE high 0` during a sale of 89. The tolerance is the same under any terms, so a blend of up to 75 mL may be all of one fuel.
-- **Landing.** The flow tapers over the last 1.3 L before the limit or the preset, and the last 120 mL come at 3.6 L/min. The charge is rounded to the nearest cent.
+- **Landing.** The flow tapers over the last 1.3 L before the limit or the preset, and the last 120 mL come at 3.6 L/min. A `LIMIT` that's nearer than that cuts the taper short, and one that buys just the fuel so far ends the sale at once. The charge is rounded to the nearest cent.
 - **Empty tanks.** Sales that need the fuel end with `supply`, and its grades are off sale until it's restocked.
 - **Leaks.** Once every nozzle has been down for 10 s, each pipe is sealed for 6 s. A lifted nozzle cuts that short at once, however briefly it's up. A leak of 190 mL a minute or more fails, which shuts the pipe until it passes a later test. A pipe under 100 kPa isn't tested, and keeps its last verdict.
 - **Restarts.** A running sale ends with `power` and is held. Everything else is kept, including an authorization's terms and the time that it has left.
@@ -79,17 +88,22 @@ The reasons for `ERR` are `args`, `address`, `busy` (the pump has an authorizati
 Every change to the saved forecourt is a command, the passing of time or a restart, and goes through one function in src/state.stet. src/commands.stet and src/changes.stet say what each may do.
 
 **Sales**
-- A sale never costs more than its authorization, and one that ends with `limit` costs exactly that. The charge is within half a cent of volume times price.
+- A sale never costs more than its limit, which is its authorization's unless `LIMIT` has changed it, and one that ends with `limit` costs exactly that. The charge is within half a cent of volume times price.
 - A sale begins only under an authorization, at the price that's posted when its first fuel flows, less that authorization's discount and never under 1. It keeps that price. It gains fuel only while its trigger is squeezed, and its end leaves the nozzle dead until it's hung up.
 - A finished sale stays as it is until the register sends `COLLECT` with that pump's address and its number, and the pump can't be authorized meanwhile.
 - A pump's totals start at zero, grow by exactly each sale as it finishes, and move in no other way.
-- The last 120 mL before a sale's limit or preset, whichever is first, come no faster than 3.6 L/min.
+- The last 120 mL before a sale's limit or preset, whichever is first, come no faster than 3.6 L/min. That goes by the limit that it has as the fuel flows.
 
 **Terms**
 - A sale has its authorization's preset, and never passes it. One that ends with `preset` has exactly that volume, which is less than its money buys. One that ends with `limit` has all that its money buys.
 - No sale is of a grade that its authorization bars. A customer who chooses such a grade opens no valve and feeds no leak.
 - A sale records what its discount really took off, and has no discount unless its own authorization did.
 - Each tick in which no sale begins takes 100 ms off an authorization's time, whatever the customer does, and nothing puts any back. The last tick withdraws it, and changes nothing else at that pump. Time never withdraws one sooner, or one that has no expiry.
+
+**Changing a limit**
+- A limit changes only when the register sends `LIMIT` to that pump, and then to the amount that it names.
+- An unused authorization keeps its other terms and its time. A running sale keeps its grade, price, discount, preset and fuel, and is counted once, when it finishes. `LIMIT` ends it only if it has no room left.
+- A valid `LIMIT` is accepted exactly when the pump has an unused authorization, or a running sale with no more fuel than the new amount buys. So it's always refused if the sale has cost more than that amount, and never if it has cost less.
 
 **Commands**
 - Only the register's `AUTH` for that pump makes an authorization, with the amount and the terms that it names, and no others. One with a bad term is refused. A posted price changes only by a `PRICE` for that pump (or `*`) and grade, to the price that it names.
@@ -115,8 +129,9 @@ Every change to the saved forecourt is a command, the passing of time or a resta
 
 ## What's only tested
 - That sales reach their limits or presets or are stopped while the pressures change, and that the controller holds a blend on a busy forecourt.
+- That a sale whose limit was changed flows tick for tick as one that was authorized for it, and speeds up again if it was slowing down.
 - The flow that each notch gives, and how the customers lower the pressure, including that one with a barred grade doesn't.
 - The protocol: splitting a line, that each port takes just its own commands, the reason for each refusal or grade that's off sale, that valid rig commands are accepted, the limits on a connection, and that every reply prints the right pump's numbers and terms.
 - That the server applies a restart as it starts, that the real clock ticks on time, and that a command takes effect between its request and its reply.
 - That data which was saved before there were terms still opens.
-- Clients that race, that sales and totals survive crashes, power failures and a full disk, and that a crash loses the reply to at most one change on each connection.
+- Clients that race, that sales, new limits and totals survive crashes, power failures and a full disk, and that a crash loses the reply to at most one change on each connection.
