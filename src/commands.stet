@@ -37,6 +37,7 @@ pub spec fn pump_obeyed(request: Request, address: Int, before: Pump, after: Pum
 
   pumps.totals_follow_sales(before, after)
     and (after.phase == before.phase or may_change_phase(request, address, before, after))
+    and (request.command != "LIMIT" or before.phase is :authorized(_) | :fueling(_))
     and (after.nozzle == before.nozzle or may_move_nozzle(request, address, before, after))
     and every grade: Grade {
       is_posted = request.command == "PRICE"
