@@ -85,50 +85,53 @@ The reasons for `ERR` are `args`, `address`, `busy` (the pump has an authorizati
 - **Restarts.** A running sale ends with `power` and is held. Everything else is kept, including an authorization's terms and the time that it has left.
 
 ## What's proved
-Every change to the saved forecourt is a command, the passing of time or a restart, and goes through one function in src/state.stet. src/commands.stet and src/changes.stet say what each may do.
+Every change to the saved forecourt is a command, the passing of time or a restart, and goes through one function in src/state.stet. src/commands.stet and src/changes.stet say what each may do. These rules are about the saved forecourt. That the replies report it correctly is only tested.
 
 **Sales**
 - A sale never costs more than its limit, which is its authorization's unless `LIMIT` has changed it, and one that ends with `limit` costs exactly that. The charge is within half a cent of volume times price.
 - A sale begins only under an authorization, at the price that's posted when its first fuel flows, less that authorization's discount and never under 1. It keeps that price. It gains fuel only while its trigger is squeezed, and its end leaves the nozzle dead until it's hung up.
 - A finished sale stays as it is until the register sends `COLLECT` with that pump's address and its number, and the pump can't be authorized meanwhile.
 - A pump's totals start at zero, grow by exactly each sale as it finishes, and move in no other way.
-- The last 120 mL before a sale's limit or preset, whichever is first, come no faster than 3.6 L/min. That goes by the limit that it has as the fuel flows.
+- The last 120 mL before a sale's current limit or its preset, whichever is first, come in doses of at most 6 mL. That makes 3.6 L/min at one dose a tick (100 ms), but that rate is only tested.
 
 **Terms**
 - A sale has its authorization's preset, and never passes it. One that ends with `preset` has exactly that volume, which is less than its money buys. One that ends with `limit` has all that its money buys.
 - No sale is of a grade that its authorization bars. A customer who chooses such a grade opens no valve and feeds no leak.
 - A sale records what its discount really took off, and has no discount unless its own authorization did.
-- Each tick in which no sale begins takes 100 ms off an authorization's time, whatever the customer does, and nothing puts any back. The last tick withdraws it, and changes nothing else at that pump. Time never withdraws one sooner, or one that has no expiry.
+- Until its sale begins, an authorization with an expiry loses 100 ms at each tick, whatever the customer does, and never gets any back. The last tick withdraws it, and changes nothing else at that pump. Time never withdraws one sooner, or one that has no expiry.
 
 **Changing a limit**
 - A limit changes only when the register sends `LIMIT` to that pump, and then to the amount that it names.
-- An unused authorization keeps its other terms and its time. A running sale keeps its grade, price, discount, preset and fuel, and is counted once, when it finishes. `LIMIT` ends it only if it has no room left.
-- A valid `LIMIT` is accepted exactly when the pump has an unused authorization, or a running sale with no more fuel than the new amount buys. So it's always refused if the sale has cost more than that amount, and never if it has cost less.
+- An unused authorization keeps its other terms and its time. A running sale keeps its grade, price, discount, preset and fuel, and is counted once, when it finishes. `LIMIT` ends it only if the new amount buys no more fuel than it already has.
+- A valid `LIMIT` is accepted exactly when the pump has an unused authorization, or a running sale with no more fuel than the new amount buys. So a running sale always takes a limit that's above its cost so far, and never one that's below.
 
 **Commands**
 - Only the register's `AUTH` for that pump makes an authorization, with the amount and the terms that it names, and no others. One with a bad term is refused. A posted price changes only by a `PRICE` for that pump (or `*`) and grade, to the price that it names.
 - A command leaves every pump that it doesn't address just as it was, with its totals and any held sale. A refused one changes nothing.
-- A valid `AUTH`, `COLLECT`, `PRICE`, `STOP` or `RESET` isn't refused, and takes effect. So do the rig's commands for nozzles, tanks and pipes, if they're accepted.
+- A valid `PRICE`, `STOP` or `RESET` is accepted and takes effect. So is a valid `AUTH` at a free pump, and a `COLLECT` of the sale that's held.
+- A rig command for a nozzle, a tank or a pipe takes effect if it's accepted.
 - A restart ends each running sale where it was, and keeps the rest of each pump.
 
 **Blends and grades**
-- A blend is always within 25 mL of its recipe, and 87 and 93 have none of the other fuel. That's because each tick's fuel is checked before it's delivered, and a blend is stopped only if that fuel would break this.
-- A grade is off sale exactly when one of its own fuels is empty or has failed a leak test, or that pump has stopped that blend and hasn't been reset. Time ends a sale only at its limit or preset, or for such trouble with its own grade.
+- A blend is always within 25 mL of its recipe, and 87 and 93 have none of the other fuel. That's because each tick's fuel is checked before it's delivered, and a blend is stopped only if that fuel would break this. That the pump mixes well enough not to be stopped is only tested.
+- A grade is off sale exactly when one of its own fuels is empty or has failed a leak test, or that pump has stopped that blend and hasn't been reset. A sale ends by itself only at its limit or preset, or for such trouble with its own grade.
 - In a tick in which the pressures hold steady, a customer who is authorized for their grade and squeezing gets fuel or has their blend stopped, if that grade is on sale and either of its fuels has 3 kPa. That includes the last tick before an expiry.
 
 **Tanks and leaks**
 - A tank falls by exactly what the sales gained and its leak lost, and changes otherwise only by `STOCK`. A leak loses its rate in each tick that sells its fuel, never more, and nothing while nobody who is entitled to that fuel is squeezing for it.
 - No leak test is running while a nozzle is up, even between ticks. A lifted nozzle starts the wait over.
-- A pipe that can be tested is tested from the 10th idle second to the 16th. Only a whole test changes its verdict, which fails exactly the leaks of 190 mL a minute or more. No sale gains fuel from a pipe that has failed.
+- A pipe with fuel in its tank and at least 100 kPa is tested from the 10th second to the 16th after every nozzle is down. Only a whole test changes its verdict, which fails exactly the leaks of 190 mL a minute or more. No sale gains fuel from a pipe that has failed.
 
-**Where the proofs stop.** They begin with a request that's been split into words and passed to that function, and end with the forecourt that's handed to the store. They trust the store to save a change whole or not at all. They're about changes that finish, and no change panics unless a lifetime total or a sale's number overflows 64 bits.
+**Where the proofs stop.** They begin with a request that's been split into words and passed to that function, and end with the forecourt that's handed to the store. They trust the store to save a change whole or not at all. They don't cover `ERR down`, which a valid command can get, and after which its change may have been saved. They're about changes that finish, and no change panics unless a lifetime total or a sale's number overflows 64 bits.
 
 ## What's checked as it runs
 - Each tick's fuel, against the tolerance.
 - Saved data, as it's read: no sale is over its limit or its preset, or out of tolerance.
 
 ## What's only tested
-- That sales reach their limits or presets or are stopped while the pressures change, and that the controller holds a blend on a busy forecourt.
+- That a pump holds a blend at all, on a quiet forecourt or a busy one. The proofs would allow it to stop every blend.
+- That sales reach their limits or presets or are stopped while the pressures change.
+- That a sale ends with `supply` when a tank that it needs runs dry, and that a blend which is off sale for one fuel gets none of the other.
 - That a sale whose limit was changed flows tick for tick as one that was authorized for it, and speeds up again if it was slowing down.
 - The flow that each notch gives, and how the customers lower the pressure, including that one with a barred grade doesn't.
 - The protocol: splitting a line, that each port takes just its own commands, the reason for each refusal or grade that's off sale, that valid rig commands are accepted, the limits on a connection, and that every reply prints the right pump's numbers and terms.
