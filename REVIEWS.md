@@ -24,3 +24,38 @@ Each was seen, and could hurt a user. The first eight are deliberate, and are in
 8. **There's no sign-in.** Anyone who can reach the register's port can authorize fuel, set prices and collect sales.
 9. **`LIMIT` doesn't name its sale,** as the ticket has it. So a late or repeated one changes the next customer's: after a `COLLECT` and a new `1 AUTH 300`, `1 LIMIT 9000` is accepted. Should it take a sale's number, as `COLLECT` does?
 10. **After a crash, a data file that's been cut short opens with older totals.** After 20 sales and a kill, half of `state.1` was cut off, and the server started with `sales=10`. It logs a warning only if the cut is inside a record. After a clean stop, the same cut is refused with exit code 4. This is the store's behaviour, and takes damage from outside, such as a partial copy.
+
+## 2027-01-09, of a68f65b
+A second review of the same code, which looked where the first didn't. **One bug was found.** It takes a failing disk and then a restart.
+
+### The bug: a command that got `ERR down`, and that polls showed as not done, takes effect at the next restart
+**Input.** Start a new forecourt, with either clock. Make the disk fail, so that a write goes through but syncing and truncating don't:
+
+    strace -f -o /dev/null -p PID -e inject=fdatasync,ftruncate:error=EIO
+
+Send one of the commands below, and poll. While the disk is still failing, stop the server, by SIGTERM or a kill. Start it again on a healthy disk, and poll again.
+
+| Before the disk fails | Gets `1 ERR down` | Polls, at once and 5 s later | The poll after the restart |
+|-|-|-|-|
+| Nothing | `1 AUTH 5000` | `idle` | `authorized … limit=5000`, and the next customer got $50 of fuel |
+| `1 AUTH 1000` | `1 LIMIT 5000` | `authorized … limit=1000` | `authorized … limit=5000` |
+| A finished sale of $10 | `1 COLLECT 1` | `finished … sale=1` | `idle`, and `1 COLLECT 1` gets `ERR collected`, though no `COLLECT` ever returned the sale |
+
+**The right answer.** The polls before and after the restart should agree. README.md says "After `ERR down` … poll to see what happened", and that a restart keeps everything but a running sale. NOTES.md says that a poll "shows what's saved". README.md does allow that the change may have been saved, but not that the poll hides it.
+
+**What it did.** The polls answered `OK` with the old state, and the restart brought in the change. So a register that follows README.md hands the $50 back, and the pump later gives that fuel away. Before the stop, the log says that a change "may or may not have been saved", but not which. SIGTERM gives exit code 0, and the restart logs nothing about it.
+
+It didn't happen when only the sync failed, or when the disk recovered before the stop.
+
+### What else was tried, on the built server
+- Failed syncs with a second caller waiting behind them, and 832 sales at 32 pumps in real time with one sync in 23 failing. The totals and the tanks added up after a kill.
+- Syncs of 0.3 s and 3 s with 300 callers, and of 12 s with 20. No command failed, and the clock lost no time.
+- 80 random forecourts saved by four earlier builds, the first release among them, after a stop or a kill. Each read the same in today's build. Builds from before terms refuse today's data, and leave it whole.
+- A data folder that held other files, lacked one of its own, or was moved or removed in use. One port for both listeners, a port that's taken, IPv6 and bad options.
+- A `COLLECT` just ahead of a line that closes the connection, 40,000 requests sent together, a client that never reads, 800 callers with 256 file descriptors, and 80 `ADVANCE`s of an hour at once.
+- 150 tanks running dry amid surges, where each blend ended with `supply`. A separate model of the blender, run on 4 million forecourts, found no stall or wrongly stopped blend to try on the server.
+
+### For the owner to decide
+The ten cases above still stand. This one was seen too.
+
+11. **`STOP` doesn't name its sale either** (see 9). After `1 COLLECT 1`, a new `1 AUTH 3000` and a second of fuel, a late or repeated `1 STOP` ended the next customer's fill at $1.05. Should it take a sale's number?
