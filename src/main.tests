@@ -1,15 +1,19 @@
 // These tests run the real main on a simulated network, disk and clock.
 import tasks
 import server/scenarios {
-  checkpoint, connect_to, power_loss, send_sigterm, set_disk_fault, start, wait, write_bytes,
-  write_bytes_until, write_file,
+  becomes_true, checkpoint, connect_to, kill, power_loss, send_sigterm, set_disk_fault, start, wait,
+  write_bytes, write_bytes_until, write_file,
+}
+import ./disks { Truncating }
+
+with scenarios, Truncating = disks.Switch()
+
+fn settings(clock: Str) -> List<Str> {
+  ["--listen", "127.0.0.1:8090", "--rig", "127.0.0.1:9000", "--clock", clock]
 }
 
-with scenarios
-
 fn with_server(clock: Str = "manual", scenario: fn()) {
-  settings = ["--listen", "127.0.0.1:8090", "--rig", "127.0.0.1:9000", "--clock", clock]
-  scenarios.run(main, settings: settings, () => {
+  scenarios.run(main, settings: settings(clock), () => {
     connect_to("rig", 9000)
     scenario()
   })
@@ -853,5 +857,155 @@ test "a blend that loses a pipe's pressure just short of its limit drifts until 
     expect rig("* ADVANCE 10000") == "* OK"
     expect register("1 POLL").ends_with("volume=11770 amount=2000 low=7822 high=3948 end=blend")
     expect register("1 GRADES") == "1 OK 87=ok 89=blend 91=ok 93=ok"
+  })
+}
+
+fn main_on_faulty_disk() -> u8 {
+  with Disk = disks.FaultyDisk {} { main() }
+}
+
+fn with_faulty_disk(clock: Str = "manual", scenario: fn()) {
+  scenarios.run(main_on_faulty_disk, settings: settings(clock), () => {
+    connect_to("rig", 9000)
+    scenario()
+  })
+}
+
+// A broken disk takes writes, but can neither sync nor truncate. So the next run finds a change
+// that this one couldn't save.
+table DiskState | fault: scenarios.DiskFault {
+  healthy       | :ok
+  full          | :full
+  cannot_sync   | :error
+  broken        | :error
+}
+
+fn set_disk(disk: DiskState) {
+  set_disk_fault(disk.fault, optional: true)
+  Truncating.set(disk is not :broken)
+}
+
+type Stop = sigterm | kill | power_loss
+
+// Stops the server with its disk as it is, and starts it on a healthy one.
+fn restart(stop: Stop) {
+  match stop {
+    :sigterm => send_sigterm()
+    :kill => kill()
+    :power_loss => power_loss()
+  }
+
+  set_disk(:healthy)
+  start([])
+  connect_to("register", 8090)
+  connect_to("rig", 9000)
+}
+
+test "a poll doesn't deny an authorization that a restart may bring in" {
+  with_faulty_disk(() => {
+    set_disk(:broken)
+    expect register("1 AUTH 5000") == "1 ERR down"
+    expect register("1 POLL") == "1 ERR down"
+    wait(5s)
+    expect register("1 POLL") == "1 ERR down"
+
+    restart(:sigterm)
+    status = register("1 POLL")
+    expect status is "1 OK idle nozzle=down" | "1 OK authorized nozzle=down limit=5000"
+    restart(:sigterm)
+    expect register("1 POLL") == status
+  })
+}
+
+test "a change that's plainly refused leaves an earlier one in doubt" {
+  with_faulty_disk(() => {
+    expect register("2 AUTH 1000") == "2 OK"
+    set_disk(:broken)
+    for _ in 0..2 {
+      expect register("2 LIMIT 5000") == "2 ERR down"
+      expect register("2 POLL") == "2 ERR down"
+    }
+
+    restart(:kill)
+    expect register("2 POLL") is "2 OK authorized nozzle=down limit=1000"
+      | "2 OK authorized nozzle=down limit=5000"
+  })
+}
+
+test "a sale whose collection is in doubt is counted once" {
+  with_faulty_disk(() => {
+    expect register("3 AUTH 1000") == "3 OK"
+    fill(3, 87)
+    set_disk(:broken)
+    for request in ["3 COLLECT 1", "3 POLL"] { expect register(request) == "3 ERR down" }
+    restart(each(Stop.all))
+    expect register("3 TOTALS 87") == "3 OK sales=1 volume=6254 amount=1000"
+  })
+}
+
+test "while a change is in doubt, every valid query from anyone is told so" {
+  with_faulty_disk(() => {
+    set_disk(:broken)
+    expect rig("* STOCK low 5000000") == "* ERR down"
+    for (request, reply) in [
+      ("4 POLL", "4 ERR down"),
+      ("4 PRICES", "4 ERR down"),
+      ("4 GRADES", "4 ERR down"),
+      ("4 TOTALS 87", "4 ERR down"),
+      ("* TANK low", "* ERR down"),
+      ("33 POLL", "33 ERR address"),
+      ("4 TOTALS 88", "4 ERR args"),
+      ("4 HELLO", "? ERR unknown"),
+    ] {
+      expect send("newcomer", request) == reply
+    }
+  })
+}
+
+test "polls alone are answered again once the disk recovers, and a kill doesn't change the answer" {
+  with_faulty_disk(each("manual", "real"), () => {
+    set_disk(:broken)
+    expect register("5 AUTH 5000") == "5 ERR down"
+    wait(each(0s, 2m))
+    expect register("5 POLL") == "5 ERR down"
+
+    set_disk(:healthy)
+    var status = ""
+    expect becomes_true(5s, () => {
+      status = register("5 POLL")
+      status != "5 ERR down"
+    })
+
+    expect status.starts_with("5 OK ")
+    restart(:kill)
+    expect register("5 POLL") == status
+  })
+}
+
+test "a disk that's only full leaves nothing in doubt" {
+  with_faulty_disk(() => {
+    expect register("6 AUTH 700") == "6 OK"
+    set_disk(:full)
+    expect register("6 LIMIT 900") == "6 ERR down"
+    expect register("6 POLL") == "6 OK authorized nozzle=down limit=700"
+    restart(each(Stop.all))
+    expect register("6 POLL") == "6 OK authorized nozzle=down limit=700"
+  })
+}
+
+test "a tick can be in doubt too, and the sale lands once the disk recovers" {
+  with_faulty_disk("real", () => {
+    start_fueling(7, 87, 1000)
+    wait(1s)
+    set_disk(:broken)
+    wait(1s)
+    expect register("7 POLL") == "7 ERR down"
+
+    set_disk(:healthy)
+    wait(20s)
+    expect register("7 POLL")
+      == "7 OK finished nozzle=up sale=1 grade=87 price=1599 limit=1000"
+        + " volume=6254 amount=1000 low=6254 high=0 end=limit"
+    expect register("7 TOTALS 87") == "7 OK sales=1 volume=6254 amount=1000"
   })
 }
