@@ -1009,3 +1009,143 @@ test "a tick can be in doubt too, and the sale lands once the disk recovers" {
     expect register("7 TOTALS 87") == "7 OK sales=1 volume=6254 amount=1000"
   })
 }
+
+// Each of these changes something that `look` shows, if pump 1 is ready for it.
+table Command | port: Literal | request: Literal {
+  authorize   | "register"    | "1 AUTH 1000 expires=3600"
+  raise_limit | "register"    | "1 LIMIT 2000"
+  stop        | "register"    | "1 STOP"
+  collect     | "register"    | "1 COLLECT 1"
+  reprice     | "register"    | "* PRICE 87 2000"
+  lift        | "rig"         | "1 LIFT 87"
+  hang_up     | "rig"         | "1 HANG"
+  advance     | "rig"         | "* ADVANCE 5000"
+  drain       | "rig"         | "* STOCK high 0"
+}
+
+type Stage = idle | authorized | fueling | finished
+
+fn reach(stage: Stage) {
+  match stage {
+    :idle => {}
+    :authorized => expect register("1 AUTH 1000") == "1 OK"
+    :fueling | :finished => {
+      start_fueling(1, 87, 1000)
+      play([if stage is :fueling { "* ADVANCE 1000" } else { "* ADVANCE 60000" }])
+    }
+  }
+}
+
+// The replies to each kind of query, of which any may be ERR down.
+data View { status: Text, totals: Text, low_tank: Text, others: List<Text> }
+
+fn look() -> View {
+  View {
+    status: register("1 POLL"),
+    totals: register("1 TOTALS 87"),
+    low_tank: register("* TANK low"),
+    others: ["1 PRICES", "1 GRADES", "* TANK high"].map(query => register(query)),
+  }
+}
+
+fn View.replies(self) -> List<Text> { [@status, @totals, @low_tank] + @others }
+fn View.is_answered(self) -> Bool { @replies().all(reply => reply.contains(" OK ")) }
+
+// A restart has to keep whatever was answered, though it ends a running sale and so counts it.
+fn check_restart(stop: Stop) {
+  before = look()
+  restart(stop)
+  after = look()
+  expect after.is_answered()
+  expect field(after.totals, "volume") == 20_000_000 - field(after.low_tank, "stock")
+
+  was_fueling = before.status.starts_with("1 OK fueling")
+  for i, reply in before.replies() {
+    if reply.ends_with(" ERR down") { continue }
+    if was_fueling and reply == before.status {
+      expect after.status == reply.replace("fueling", "finished") + " end=power"
+    } else if was_fueling and reply == before.totals {
+      for name in ["volume", "amount"] {
+        expect field(after.totals, name) == field(reply, name) + field(before.status, name)
+      }
+    } else {
+      expect after.replies()[i] == reply
+    }
+  }
+}
+
+// The disk gets into a state, and commands are sent. Then the server may be restarted.
+data Spell { disk: DiskState, commands: List<Command>, stop: Stop? }
+
+test "whatever the disk does, a restart keeps all that queries showed, and the sales add up" (
+  stage: Stage,
+  spells: [Spell; 3],
+) {
+  with_faulty_disk(() => {
+    reach(stage)
+    var has_failed_to_sync = false
+    for spell in spells {
+      set_disk(spell.disk)
+      can_sync = spell.disk is :healthy | :full
+      if can_sync and has_failed_to_sync {
+        wait(5s)
+        has_failed_to_sync = false
+      }
+
+      for command in spell.commands.first_items(3) {
+        reply = send(command.port, command.request)
+        if reply.ends_with(" ERR down") and not can_sync { has_failed_to_sync = true }
+      }
+
+      // A server that never answered would keep the other rule.
+      if not has_failed_to_sync { expect look().is_answered() }
+      if spell.stop is some(stop) {
+        check_restart(stop)
+        has_failed_to_sync = false
+      }
+    }
+
+    check_restart(:kill)
+  })
+}
+
+test "whatever the disk does to the real clock, a restart keeps the fuel that a poll showed" {
+  with_faulty_disk("real", () => {
+    start_fueling(1, 87, 5000)
+    wait(1s)
+    disk = each(DiskState.full, DiskState.cannot_sync, DiskState.broken)
+    set_disk(disk)
+    wait(1s)
+    status = register("1 POLL")
+    restart(each(Stop.all))
+    if disk is :full or status != "1 ERR down" {
+      expect register("1 POLL") == status.replace("fueling", "finished") + " end=power"
+    }
+  })
+}
+
+// One register's save may end well just as another's fails.
+test "when registers race and a save fails, a restart keeps what each was told" {
+  with_faulty_disk(() => {
+    Truncating.set(false)
+    replies = simulate(only: [:error], () => {
+      told = tasks.map_index(3, i => {
+        wait(1ms * i)
+        ["AUTH 100", "POLL"].map(request => send("register-{i}", "{i + 1} {request}"))
+      })
+
+      kill()
+      Truncating.set(true)
+      told
+    })
+
+    start([])
+    for i, told in replies {
+      status = register("{i + 1} POLL")
+      expect told[1] == status or told[1] == "{i + 1} ERR down"
+      if told[0] == "{i + 1} OK" {
+        expect status == "{i + 1} OK authorized nozzle=down limit=100"
+      }
+    }
+  })
+}
