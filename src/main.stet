@@ -5,12 +5,16 @@ import system
 import tasks
 import server/listener
 import server/saved_state
+import ./doubts
 import ./state { database }
 import ./talk
 import ./timekeeper
 
 // Nothing is saved except through `state.change`, so the claim on its events covers every change.
 claim never uses saved_state.Database.change except [state.change]
+
+// Nothing is read except through `state.query`, which gives no answer while a change is in doubt.
+claim never uses saved_state.Database.state except [state.query]
 
 // With a manual clock, time passes only when the rig advances it.
 type ClockKind = real | manual
@@ -40,20 +44,26 @@ fn serve_both(options: Options) {
   _ = tasks.all(() => serve(:register, options.listen), () => serve(:rig, options.rig))
 }
 
+fn run(options: Options) {
+  match options.clock {
+    // Commands wait for the clock, so it has to outlast both listeners.
+    :real => tasks.cancel_when(() => serve_both(options), timekeeper.keep_time)
+    :manual => serve_both(options)
+  }
+}
+
 // The exit code is 2 for a bad option, 3 if the data is in use, 4 if it's damaged, and 1 for any
 // other failure.
 fn main() {
   system.private_file_modes()  // so that this machine's other users can't read what it saves
   options = cli.read<Options>("forecourt")
   folder: Path = options.data?.path() else "data"
-  with saved_state.Store = database.open_in(folder), timekeeper.Schedule = timekeeper.Timetable() {
+  with saved_state.Store = database.open_in(folder),
+      timekeeper.Schedule = timekeeper.Timetable(),
+      doubts.Doubts = doubts.Tally() {
     database.upkeep().run(() => {
       _ = state.change(:restart)
-      match options.clock {
-        // Commands wait for the clock, so it has to outlast both listeners.
-        :real => tasks.cancel_when(() => serve_both(options), timekeeper.keep_time)
-        :manual => serve_both(options)
-      }
+      tasks.cancel_when(() => run(options), state.settle_doubts)
     })
   }
 }

@@ -982,6 +982,17 @@ test "polls alone are answered again once the disk recovers, and a kill doesn't 
   })
 }
 
+test "a poll is answered as soon as a command has been, even with a refusal" {
+  with_faulty_disk(() => {
+    set_disk(:broken)
+    expect register("5 AUTH 5000") == "5 ERR down"
+    wait(each(0ms, 70ms, 140ms))
+    set_disk(:healthy)
+    (request, reply) = each(("6 AUTH 100", "6 OK"), ("6 LIMIT 100", "6 ERR nosale"))
+    expect send_together([request, "5 POLL"], 1s) == [reply, "5 OK idle nozzle=down"]
+  })
+}
+
 test "a disk that's only full leaves nothing in doubt" {
   with_faulty_disk(() => {
     expect register("6 AUTH 700") == "6 OK"

@@ -1,14 +1,20 @@
-// The saved data, and the one way to change it.
+// The saved data, the one way to read it and the one way to change it.
+import error
+import tasks
 import server/rules
 import server/saved_state
 import server/store
 import ./changes
 import ./commands
+import ./doubts { Doubts }
 import ./forecourts { Forecourt, pump_count }
 import ./pumps
+import ./refusal { Refusal }
 import ./register
 import ./rig
 import ./wire { Request }
+
+const retry_interval = 100ms
 
 pub type State { forecourt: Forecourt = Forecourt {} }
 
@@ -23,16 +29,48 @@ pub State is saved_state.Stored {
 
 pub const database = saved_state.Database<State>.new()
 
-// Returns the forecourt as it is on disk.
-pub fn saved() -> Forecourt { database.state().forecourt }
+// A query has no answer, since a restart might find another forecourt on the disk.
+pub data InDoubt {}
 
-// Everything that can change the forecourt.
-pub type Event = register(Request) | rig(Request) | ticks(Int) | restart
+// Answers from the forecourt that's on disk, or returns none if the request isn't a query.
+pub fn query(request: Request) -> Text? {
+  answer = try register.query(database.state().forecourt, request)
+  if Doubts.are_open() { fail InDoubt {} }
+  answer
+}
+
+// Everything that can change the forecourt, and a probe of the store, which changes nothing.
+pub type Event = register(Request) | rig(Request) | ticks(Int) | restart | probe
 
 // Applies the event to a draft of the forecourt, waits until its edits are on disk, and returns its
-// answer, which may be empty. If it fails, the edits are discarded.
+// answer, which may be empty. If it fails, the edits are discarded or else left in doubt.
 pub fn change(event: Event) -> Text {
-  database.change(rules.no_caller(), (state, _) => apply(edit state.forecourt, event))
+  attempt = doubts.Attempt()
+  answer = database.change(
+    rules.no_caller(),
+    (state, _) => apply(edit state.forecourt, event),
+  ) catch e {
+    match e {
+      Refusal(_) => attempt.was_answered()
+      error.Error(failure) => if failure.had_no_effect() { attempt.had_no_effect() }
+    }
+
+    fail e
+  }
+
+  attempt.was_answered()
+  answer
+}
+
+// Runs until it's canceled. A doubt lasts until the store answers a change, and no other may come.
+// A probe writes nothing, so it gets through even if the disk is full by then.
+pub fn settle_doubts() {
+  while doubts.wait_for_one() {
+    _ = change(:probe) catch _ {
+      if tasks.sleep(retry_interval) is not :woke { return }
+      continue
+    }
+  }
 }
 
 fn apply(edit forecourt: Forecourt, event: Event) -> Text {
@@ -45,6 +83,7 @@ fn apply(edit forecourt: Forecourt, event: Event) -> Text {
         and not commands.is_register_work(request)
       :ticks(count) => changes.time_passed(old forecourt, forecourt, max(count, 0))
       :restart => changes.restarted(old forecourt, forecourt)
+      :probe => forecourt == old forecourt
     }
   }
 
@@ -71,6 +110,7 @@ fn apply(edit forecourt: Forecourt, event: Event) -> Text {
     :rig(request) => rig.run(edit forecourt, request)
     :ticks(count) => forecourt.advance(count)
     :restart => forecourt.restart()
+    :probe => {}
   }
 
   ""

@@ -43,6 +43,7 @@ fn respond(client: Client, line: [u8]) -> Text? {
     match e {
       Refusal(:unknown) => return none
       Refusal(reason) => return "{request.address} ERR {reason.name}"
+      state.InDoubt(_) => return "{request.address} ERR down"
       error.Error(failure) => {
         Log.line("can't save a change: {failure}")
         return "{request.address} ERR down"
@@ -54,9 +55,7 @@ fn respond(client: Client, line: [u8]) -> Text? {
 }
 
 fn carry_out(client: Client, request: wire.Request) -> Text {
-  if client is :register and register.query(state.saved(), request) is some(answer) {
-    return answer
-  }
+  if client is :register and state.query(request) is some(answer) { return answer }
 
   // A store whose disk is failing runs no change, so it can't be left to spot an unknown command.
   event: state.Event = match client {
