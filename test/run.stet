@@ -1,57 +1,11 @@
 // Tries the built server, for what a simulation can't show: real sockets, a real disk, real time
 // and the largest requests.
-//
-// It runs in an empty folder, with the program's path in PROGRAM and a free port in PORT.
 import exec
-import net
-import settings
 import tasks
+import ./servers { Server, ask, start }
 
 const pump_count = 32
 const octanes = [87, 89, 91, 93]
-
-type Server { process: exec.Child, register: net.Conn, rig: net.Conn }
-
-fn start(clock: Str) -> Server {
-  program = Env.get("PROGRAM") else panic("PROGRAM isn't set")
-  port = settings.port("PORT") else panic("PORT isn't set")
-  rig_port = net.Port.of(Int(port) + 1) else panic("PORT is too high")
-  command = exec.any_program(program, [
-    "--listen",
-    "127.0.0.1:{port}",
-    "--rig",
-    "127.0.0.1:{rig_port}",
-    "--clock",
-    clock,
-  ])
-  :started(process) = exec.start(command, exec.Start { output: :pipe, error: :inherit })
-    else panic("the server didn't start")
-
-  output = Exec.stream(process, :output) else panic("the server has no output")
-  var printed = List<u8>()
-  while printed.count(c => c == '\n') < 2 {
-    printed.extend(output.next() else panic("the server didn't listen on both ports"))
-  }
-
-  Server {
-    process,
-    register: net.connect("127.0.0.1", port),
-    rig: net.connect("127.0.0.1", rig_port),
-  }
-}
-
-// Returns the reply, which has to be an OK.
-fn ask(connection: net.Conn, request: Str) -> Text {
-  connection.add("{request}\n".bytes)
-  var received = List<u8>()
-  while not received.ends_with("\n") {
-    received.extend(connection.next() else panic("no reply to {request}"))
-  }
-
-  reply = received.utf8_lossy()
-  if reply.words().get(1) != "OK" { panic("{request} got {reply}") }
-  reply
-}
 
 // Returns the number after `name=` in a reply.
 fn field(reply: Str, name: Str) -> Int {
@@ -59,11 +13,11 @@ fn field(reply: Str, name: Str) -> Int {
   word.trim_prefix("{name}=").to_int() else panic("{name} isn't a number")
 }
 
-fn Server.start_every_pump(self, limit: Int, terms: Str = "") {
+fn start_every_pump(server: Server, limit: Int, terms: Str = "") {
   for pump in 1..=pump_count {
-    _ = ask(@register, "{pump} AUTH {limit} {terms}")
-    _ = ask(@rig, "{pump} LIFT {octanes[pump % 4]}")
-    _ = ask(@rig, "{pump} SQUEEZE 3")
+    _ = ask(server.register, "{pump} AUTH {limit} {terms}")
+    _ = ask(server.rig, "{pump} LIFT {octanes[pump % 4]}")
+    _ = ask(server.rig, "{pump} SQUEEZE 3")
   }
 }
 
@@ -71,7 +25,7 @@ fn Server.start_every_pump(self, limit: Int, terms: Str = "") {
 fn sell_the_most(server: Server) {
   for fuel in ["low", "high"] { _ = ask(server.rig, "* STOCK {fuel} 100000000") }
   for octane in octanes { _ = ask(server.register, "* PRICE {octane} 1999") }
-  server.start_every_pump(999_999)
+  start_every_pump(server, 999_999)
 
   began = Clock.monotonic()
   for _ in 0..5 { _ = ask(server.rig, "* ADVANCE 3600000") }
@@ -93,7 +47,7 @@ fn sell_on_the_largest_terms(server: Server) {
   _ = ask(server.rig, "* ADVANCE 100")
 
   // The tanks hold too little for all of those sales, so they're filled every hour.
-  server.start_every_pump(999_999, terms)
+  start_every_pump(server, 999_999, terms)
   for _ in 0..8 {
     for fuel in ["low", "high"] { _ = ask(server.rig, "* STOCK {fuel} 100000000") }
     _ = ask(server.rig, "* ADVANCE 3600000")
@@ -110,7 +64,7 @@ fn sell_on_the_largest_terms(server: Server) {
 fn raise_to_the_most(server: Server) {
   for pump in 1..=pump_count { _ = ask(server.rig, "{pump} HANG") }
   for fuel in ["low", "high"] { _ = ask(server.rig, "* STOCK {fuel} 100000000") }
-  server.start_every_pump(100)
+  start_every_pump(server, 100)
   _ = ask(server.rig, "* ADVANCE 500")
   for pump in 1..=pump_count { _ = ask(server.register, "{pump} LIMIT 999999") }
   for _ in 0..5 { _ = ask(server.rig, "* ADVANCE 3600000") }
@@ -128,7 +82,7 @@ fn main() {
 
   // Every pump runs in real time, until the server is killed.
   real = start("real")
-  real.start_every_pump(999_999)
+  start_every_pump(real, 999_999)
   while not ask(real.register, "{pump_count} POLL").contains("fueling") { _ = tasks.sleep(100ms) }
   _ = tasks.sleep(1s)
   seen = field(ask(real.register, "1 POLL"), "volume")

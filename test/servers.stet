@@ -1,0 +1,53 @@
+// Starts the built server for a script, and talks to it.
+//
+// A script runs in an empty folder, with the program's path in PROGRAM and a free port in PORT.
+import exec
+import net
+import settings
+
+pub data Server { process: exec.Child, register: net.Conn, rig: net.Conn }
+
+pub fn start(clock: Str) -> Server {
+  program = Env.get("PROGRAM") else panic("PROGRAM isn't set")
+  port = settings.port("PORT") else panic("PORT isn't set")
+  rig_port = net.Port.of(Int(port) + 1) else panic("PORT is too high")
+  command = exec.any_program(program, [
+    "--listen",
+    "127.0.0.1:{port}",
+    "--rig",
+    "127.0.0.1:{rig_port}",
+    "--clock",
+    clock,
+  ])
+  :started(process) = exec.start(command, exec.Start { output: :pipe, error: :inherit })
+    else panic("the server didn't start")
+
+  output = Exec.stream(process, :output) else panic("the server has no output")
+  var printed = List<u8>()
+  while printed.count(c => c == '\n') < 2 {
+    printed.extend(output.next() else panic("the server didn't listen on both ports"))
+  }
+
+  Server {
+    process,
+    register: net.connect("127.0.0.1", port),
+    rig: net.connect("127.0.0.1", rig_port),
+  }
+}
+
+pub fn send(connection: net.Conn, request: Str) -> Text {
+  connection.add("{request}\n".bytes)
+  var received = List<u8>()
+  while not received.ends_with("\n") {
+    received.extend(connection.next() else panic("no reply to {request}"))
+  }
+
+  received.utf8_lossy()
+}
+
+// Returns the reply, which has to be an OK.
+pub fn ask(connection: net.Conn, request: Str) -> Text {
+  reply = send(connection, request)
+  if reply.words().get(1) != "OK" { panic("{request} got {reply}") }
+  reply
+}
