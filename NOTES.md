@@ -1,20 +1,20 @@
 # Notes
 
 ## Open questions
-- **What should `LIMIT` do if the sale already has more fuel than the new amount buys?** The ticket allows any lower limit, but that one would break rule 1 or rule 2, since fuel can't be taken back. So it's refused with a new reason, `ERR exceeded`, and the sale runs on under its old limit until the register sends `STOP`. The pump could instead stop the sale itself, but the ticket says that no refusal changes anything.
-- **Should a limit that's equal to the polled `amount=` always be accepted?** It's judged by the millilitre, so it's refused if the amount was rounded down and the fuel is past where a sale for that amount lands. A cent more is always enough. To accept it, a sale would have to be allowed more fuel than its limit buys.
+- **Should a poll wait for a change that's still being saved?** Rule 11 is taken to cover the changes whose save has ended, well or badly, since a poll doesn't wait for a slow disk. So a register that gives up on a reply, and polls on a new connection, can see `idle` just before its `AUTH` takes effect or falls into doubt. To close that gap, polls would have to be as slow as the disk.
 
 ## Rules that must always hold
 1. I'm never charged more than was authorized, by the `AUTH` or the latest `LIMIT` that was accepted. If I keep squeezing I land on exactly that amount, or on exactly my preset if that comes first.
 2. I pay the price that was posted when my fuel began to flow, less my own discount and nobody else's, for the fuel that I got.
 3. A finished sale waits, unchanged, until the register collects it. It's collected once, and the pump sells nothing meanwhile.
-4. The sales add up exactly to the lifetime totals, even across a crash.
+4. The sales add up exactly to the lifetime totals, even across a crash, and whatever the disk does.
 5. I never get a blend that's out of tolerance. The pump stops first.
 6. Trouble with one fuel or one blend leaves the other grades on sale.
 7. A leak test never runs while anyone has a nozzle up, and a pipe that failed one gives no fuel.
 8. I never get fuel outside my authorization's terms: none past its preset, none of a grade that it bars, and none if it has expired.
 9. A fill whose limit was changed is still one sale at one price, and is counted once in the totals.
 10. A limit changes only when the register sends `LIMIT` to that pump.
+11. Once a poll has answered `OK`, no restart brings in an earlier change that it showed as not done, or takes back one that it showed as done.
 
 ## Other rules
 - The protocol is a line protocol of our own, and not a maker's or IFSF. The register and the tests have a port each.
@@ -29,6 +29,8 @@
 - An expiry counts the forecourt's ticks of 100 ms. It runs on whatever keeps the fuel from flowing, such as a barred grade, a grade that's off sale or a dead pipe. It stands still while the server is down or can't save. With the real clock, the first tick may come at once, so it can fall up to 100 ms early.
 - A term's name is in lower case, and its numbers are written like any other argument's: digits alone, with leading zeros allowed.
 - `grades=` is shown whenever it was given, even if it names all four.
+- A new limit that the sale has already passed is refused with `ERR exceeded`, and the sale runs on under its old limit until the register sends `STOP`.
+- That's judged by the millilitre. So a limit that's equal to the polled `amount=` is refused if the amount was rounded down and the fuel is past where a sale for that amount lands.
 - A new limit that buys just the fuel that a sale already has ends it at once with `limit`, even if the trigger is released.
 - A new limit may be as near as the register likes. The flow drops at the next tick to what it would be that near, with no taper before it.
 - After a sale ends, its nozzle gives nothing until it's hung up and lifted again, even if the pump has been authorized anew.
@@ -40,6 +42,7 @@
 - Each pipe is tested once in each idle spell, and again 10 s after the rig changes its stock, pressure or leak. It isn't tested if its tank is empty or its pump gives under 100 kPa, and then it keeps its last verdict.
 - A leak drains the tank only while a customer is drawing that fuel, or trying to from a pipe with no pressure.
 - The pressure that `TANK` reports is that of the latest tick.
-- While the disk refuses to be written, time stands still and polls are still answered.
+- While the disk refuses to be written, time stands still. Queries are still answered, unless a change is in doubt.
+- A query with a bad address or argument gets that refusal, even while a change is in doubt.
 - If the disk is only slow, or the server is paused, the real clock makes up the time afterwards. A command waits for that, so it takes effect between its request and its reply. A poll doesn't wait, and shows what's saved.
 - A connection is closed, with no message, after an hour of silence, a minute's pause within a line, or a line of over 256 bytes.

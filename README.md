@@ -75,7 +75,14 @@ A term is shown only if it was given. `grades=` is ascending, and `expires=` is 
 | `* LEAK fuel rate` | Makes a pipe leak up to 100000 mL a minute. 0 mends it |
 | `* ADVANCE milliseconds` | Lets up to an hour pass at once, in multiples of 100 ms |
 
-The reasons for `ERR` are `args`, `address`, `busy` (the pump has an authorization or a sale), `collected`, `nosale`, `finished`, `exceeded`, `lifted` and `hung`, and none of those changes anything. After `ERR down` (it couldn't save) or a lost reply, poll to see what happened. It's safe to repeat a `COLLECT`, but the sale is only returned once, so record it from the poll first. A line that isn't a command of that port gets `? ERR unknown`, and the connection is closed.
+The reasons for `ERR` are `args`, `address`, `busy` (the pump has an authorization or a sale), `collected`, `nosale`, `finished`, `exceeded`, `lifted` and `hung`, and none of those changes anything. It's safe to repeat a `COLLECT`, but the sale is only returned once, so record it from the poll first. A line that isn't a command of that port gets `? ERR unknown`, and the connection is closed.
+
+**After `ERR down` (it couldn't save) or a lost reply, poll until the reply is `OK`** to see what happened. The change may go either way, but the first `OK` settles it, and no restart alters that. While the server can't tell whether a command or a tick of the clock was saved, every valid `POLL`, `PRICES`, `GRADES`, `TOTALS` and `TANK` gets `ERR down`, on every connection, which stays open. They're answered again within 5 seconds of the disk's recovery, with no other command needed. A disk that's only full or slow doesn't stop them.
+
+Know these limits:
+- `LIMIT` and `STOP` act on whatever the pump holds when they arrive, so a late or repeated one can reach the next customer.
+- After a crash, data that something else has cut short may open with older totals.
+- A poll doesn't wait for a command that's still being saved. If you give up on a reply while the disk is slow, that command may take effect after a poll on another connection.
 
 ## How the pumps behave
 - **Blending.** Each customer lowers the pressure for the others. A pump makes up its ratio's error every 100 ms, and slows one fuel when the other can't keep up. If the high-octane fuel would stray over 25 mL from its share, the sale ends with `blend`, and that grade is off sale at that pump until a `RESET`. To see it, send `* PRESSURE high 0` during a sale of 89. The tolerance is the same under any terms, so a blend of up to 75 mL may be all of one fuel.
@@ -85,7 +92,7 @@ The reasons for `ERR` are `args`, `address`, `busy` (the pump has an authorizati
 - **Restarts.** A running sale ends with `power` and is held. Everything else is kept, including an authorization's terms and the time that it has left.
 
 ## What's proved
-Every change to the saved forecourt is a command, the passing of time or a restart, and goes through one function in src/state.stet. src/commands.stet and src/changes.stet say what each may do. These rules are about the saved forecourt. That the replies report it correctly is only tested.
+Every change to the saved forecourt is a command, the passing of time or a restart, and goes through one function in src/state.stet. Every query goes through one other. src/commands.stet and src/changes.stet say what each may do. These rules are about the saved forecourt. That the replies report it correctly is only tested.
 
 **Sales**
 - A sale never costs more than its limit, which is its authorization's unless `LIMIT` has changed it, and one that ends with `limit` costs exactly that. The charge is within half a cent of volume times price.
@@ -122,7 +129,7 @@ Every change to the saved forecourt is a command, the passing of time or a resta
 - No leak test is running while a nozzle is up, even between ticks. A lifted nozzle starts the wait over.
 - A pipe with fuel in its tank and at least 100 kPa is tested from the 10th second to the 16th after every nozzle is down. Only a whole test changes its verdict, which fails exactly the leaks of 190 mL a minute or more. No sale gains fuel from a pipe that has failed.
 
-**Where the proofs stop.** They begin with a request that's been split into words and passed to that function, and end with the forecourt that's handed to the store. They trust the store to save a change whole or not at all. They don't cover `ERR down`, which a valid command can get, and after which its change may have been saved. They're about changes that finish, and no change panics unless a lifetime total or a sale's number overflows 64 bits.
+**Where the proofs stop.** They begin with a request that's been split into words and passed to that function, and end with the forecourt that's handed to the store. They trust the store to save a change whole or not at all. They don't cover `ERR down`, which a valid command can get, and after which its change may have been saved. That queries are refused until that's settled is only tested. They're about changes that finish, and no change panics unless a lifetime total or a sale's number overflows 64 bits.
 
 ## What's checked as it runs
 - Each tick's fuel, against the tolerance.
@@ -136,5 +143,6 @@ Every change to the saved forecourt is a command, the passing of time or a resta
 - The flow that each notch gives, and how the customers lower the pressure, including that one with a barred grade doesn't.
 - The protocol: splitting a line, that each port takes just its own commands, the reason for each refusal or grade that's off sale, that valid rig commands are accepted, the limits on a connection, and that every reply prints the right pump's numbers and terms.
 - That the server applies a restart as it starts, that the real clock ticks on time, and that a command takes effect between its request and its reply.
+- That a restart keeps whatever a query showed, and the totals add up, when the disk fails to sync or to truncate. Also that queries are refused while a change is in doubt, and answered once the disk recovers or if it's only full.
 - That data which was saved before there were terms still opens.
 - Clients that race, that sales, new limits and totals survive crashes, power failures and a full disk, and that a crash loses the reply to at most one change on each connection.
