@@ -23,7 +23,7 @@ This sells $20 of 89 octane, from bash in another terminal:
     register '1 TOTALS 89'  # 1 OK sales=1 volume=11772 amount=2000
 
 ## The protocol
-A request is one line: an address, a command and its arguments. The address is a pump from 1 to 32 (`N` below), or `*` for the forecourt. Each gets one line in reply, in order, which is the address and then `OK …` or `ERR reason`. You may send several together, and each is answered before the next is begun. Volumes are in millilitres, amounts in cents, and prices in tenths of a cent a litre.
+The protocol is our own, and not a maker's or IFSF. A request is one line: an address, a command and its arguments. The address is a pump from 1 to 32 (`N` below), or `*` for the forecourt. Each gets one line in reply, in order, which is the address and then `OK …` or `ERR reason`. You may send several together, and each is answered before the next is begun. Volumes are in millilitres, amounts in cents, and prices in tenths of a cent a litre.
 
 | The register sends | What it does |
 |-|-|
@@ -64,7 +64,7 @@ A poll returns one of these. Sales are numbered from 1 at each pump.
     fueling nozzle=up sale= grade= price= limit= [preset=] [discount=] volume= amount= low= high=
     finished nozzle=up|down sale= … high= end=limit|preset|hangup|stop|blend|supply|power
 
-A term is shown only if it was given. `grades=` is ascending, and `expires=` is the seconds left, rounded up. In a sale, `price=` is what's charged, and `discount=` is what was really taken off, which may be 0.
+A poll shows just the terms that were given. `grades=` is ascending, even if it names all four, and `expires=` is the seconds left, rounded up. In a sale, `price=` is what's charged, and `discount=` is what was really taken off, which may be 0.
 
 | The rig sends | What it does |
 |-|-|
@@ -75,7 +75,7 @@ A term is shown only if it was given. `grades=` is ascending, and `expires=` is 
 | `* LEAK fuel rate` | Makes a pipe leak up to 100000 mL a minute. 0 mends it |
 | `* ADVANCE milliseconds` | Lets up to an hour pass at once, in multiples of 100 ms |
 
-The reasons for `ERR` are `args`, `address`, `busy` (the pump has an authorization or a sale), `collected`, `nosale`, `finished`, `exceeded`, `lifted` and `hung`, and none of those changes anything. It's safe to repeat a `COLLECT`, but the sale is only returned once, so record it from the poll first. A line that isn't a command of that port gets `? ERR unknown`, and the connection is closed.
+The reasons for `ERR` are `args`, `address`, `busy` (the pump has an authorization or a sale), `collected`, `nosale`, `finished`, `exceeded`, `lifted` and `hung`, and none of those changes anything. It's safe to repeat a `COLLECT`, but the repeat gets `ERR collected` and not the sale, so record the sale from the poll first. A line that isn't a command of that port gets `? ERR unknown`, and the connection is closed.
 
 **After `ERR down` (it couldn't save) or a lost reply, poll until the reply is `OK`** to see what happened. The change may go either way, but the first `OK` settles it, and no restart alters that. While the server can't tell whether a command or a tick of the clock was saved, every valid `POLL`, `PRICES`, `GRADES`, `TOTALS` and `TANK` gets `ERR down`, on every connection, which stays open. They're answered again within 5 seconds of the disk's recovery, with no other command needed. A disk that's only full or slow doesn't stop them.
 
@@ -86,9 +86,9 @@ Know these limits:
 
 ## How the pumps behave
 - **Blending.** Each customer lowers the pressure for the others. A pump makes up its ratio's error every 100 ms, and slows one fuel when the other can't keep up. If the high-octane fuel would stray over 25 mL from its share, the sale ends with `blend`, and that grade is off sale at that pump until a `RESET`. To see it, send `* PRESSURE high 0` during a sale of 89. The tolerance is the same under any terms, so a blend of up to 75 mL may be all of one fuel.
-- **Landing.** The flow tapers over the last 1.3 L before the limit or the preset, and the last 120 mL come at 3.6 L/min. A `LIMIT` that's nearer than that cuts the taper short, and one that buys just the fuel so far ends the sale at once. The charge is rounded to the nearest cent.
+- **Landing.** The flow tapers over the last 1.3 L before the limit or the preset, and the last 120 mL come at 3.6 L/min. A `LIMIT` that's nearer than that cuts the taper short, and one that buys just the fuel so far ends the sale at once with `limit`, even if the trigger is released. The charge is rounded to the nearest cent.
 - **Empty tanks.** Sales that need the fuel end with `supply`, and its grades are off sale until it's restocked.
-- **Leaks.** Once every nozzle has been down for 10 s, each pipe is sealed for 6 s. A lifted nozzle cuts that short at once, however briefly it's up. A leak of 190 mL a minute or more fails, which shuts the pipe until it passes a later test. A pipe under 100 kPa isn't tested, and keeps its last verdict.
+- **Leaks.** Once every nozzle has been down for 10 s, each pipe is sealed for 6 s. A lifted nozzle cuts that short at once, however briefly it's up. A leak of 190 mL a minute or more fails, which shuts the pipe until it passes a later test. A pipe under 100 kPa isn't tested and keeps its last verdict, so it may go on selling with any leak.
 - **Restarts.** A running sale ends with `power` and is held. Everything else is kept, including an authorization's terms and the time that it has left.
 
 ## What's proved
