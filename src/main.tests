@@ -1,23 +1,14 @@
 // These tests run the real main on a simulated network, disk and clock.
 import tasks
 import server/scenarios {
-  becomes_true, checkpoint, connect_to, kill, power_loss, send_sigterm, set_disk_fault, start, wait,
-  write_bytes, write_bytes_until, write_file,
+  becomes_true, checkpoint, connect_to, wait, write_bytes, write_bytes_until, write_file,
 }
-import ./disks { Truncating }
-
-with scenarios, Truncating = disks.Switch()
-
-fn settings(clock: Str) -> List<Str> {
-  ["--listen", "127.0.0.1:8090", "--rig", "127.0.0.1:9000", "--clock", clock]
+import ./scenes/disks { DiskState, set_disk }
+import ./scenes/servers {
+  Stop, reconnect, restart, rig_port, start_server, stop_server, with_server,
 }
 
-fn with_server(clock: Str = "manual", scenario: fn()) {
-  scenarios.run(main, settings: settings(clock), () => {
-    connect_to("rig", 9000)
-    scenario()
-  })
-}
+with scenarios, disks.Truncating = disks.Switch()
 
 // Sends a request on the named connection, which stays open. Returns the reply, which is empty if
 // there wasn't one.
@@ -47,10 +38,9 @@ test "a price is set at one pump or at all of them, and survives a power failure
     expect register("* PRICE 87 1500") == "* OK"
     expect register("2 PRICE 93 2000") == "2 OK"
 
-    power_loss()
-    start([])
-    expect send("after", "2 PRICES") == "2 OK 87=1500 89=1699 91=1799 93=2000"
-    expect send("after", "32 PRICES") == "32 OK 87=1500 89=1699 91=1799 93=1899"
+    restart(:power_loss)
+    expect register("2 PRICES") == "2 OK 87=1500 89=1699 91=1799 93=2000"
+    expect register("32 PRICES") == "32 OK 87=1500 89=1699 91=1799 93=1899"
   })
 }
 
@@ -73,7 +63,7 @@ test "a line that isn't a command closes the connection, and the lines after it 
 
 test "an unknown command closes the connection even while the disk is failing" {
   with_server(() => {
-    set_disk_fault(:error)
+    set_disk(:cannot_sync)
     expect register("1 AUTH 100") == "1 ERR down"
     reply = write_bytes("register", "1 HELLO\n1 POLL\n", 1s)
     expect reply.bytes() == "? ERR unknown\n" and reply.is_closed()
@@ -92,7 +82,7 @@ test "a line may have 256 bytes, and a longer one closes the connection without 
     expect register("1 AUTH 100".pad_end(256)) == "1 OK"
     reply = write_bytes("register", "1 STOP".pad_end(257) + "\n", 1s)
     expect reply.bytes() == "" and reply.is_closed()
-    expect send("after", "1 POLL") == "1 OK authorized nozzle=down limit=100"
+    expect send("newcomer", "1 POLL") == "1 OK authorized nozzle=down limit=100"
   })
 }
 
@@ -103,7 +93,7 @@ test "a connection is closed after an hour's silence, or a minute's pause within
     expect not write_bytes("register", unfinished, patience - 5s).is_closed()
     reply = write_bytes("register", "", 10s)
     expect reply.bytes() == "" and reply.is_closed()
-    expect send("after", "1 POLL") == "1 OK idle nozzle=down"
+    expect send("newcomer", "1 POLL") == "1 OK idle nozzle=down"
   })
 }
 
@@ -111,7 +101,7 @@ test "a shutdown doesn't wait for an idle client" {
   with_server(() => {
     expect register("1 PRICE 87 1500") == "1 OK"
     since = checkpoint()
-    send_sigterm()
+    stop_server(:sigterm)
     expect since.exit_codes() == [0]
     expect checkpoint().at - since.at < 1000
   })
@@ -120,11 +110,11 @@ test "a shutdown doesn't wait for an idle client" {
 test "a shutdown answers a command that's waiting for the clock to catch up" {
   with_server("real", () => {
     start_fueling(1, 87, 5000)
-    set_disk_fault(:slow(400ms))
+    set_disk(:slow(400ms))
     wait(1s)
     since = checkpoint()
     expect write_bytes("register", "1 STOP\n", 10ms).bytes() == ""
-    send_sigterm()
+    stop_server(:sigterm)
     expect write_bytes("register", "", 1s).bytes() == "1 OK\n"
     expect since.exit_codes() == [0]
   })
@@ -245,15 +235,13 @@ test "a restart keeps an authorization's terms, and the time that it has left" {
     status = "6 OK authorized nozzle=down limit=2000 preset=5000 grades=91 discount=50"
     expect register("6 POLL") == "{status} expires=20"
 
-    if each(false, true) { power_loss() } else { send_sigterm() }
-    start([])
-    connect_to("rig", 9000)
-    expect send("after", "6 POLL") == "{status} expires=20"
+    restart(each(Stop.sigterm, Stop.power_loss))
+    expect register("6 POLL") == "{status} expires=20"
     play(["* ADVANCE 19800"])
-    expect send("after", "6 POLL") == "{status} expires=1"
+    expect register("6 POLL") == "{status} expires=1"
     play(["* ADVANCE 100"])
-    expect send("after", "6 POLL") == "6 OK idle nozzle=down"
-    expect send("after", "6 COLLECT 1") == "6 ERR nosale"
+    expect register("6 POLL") == "6 OK idle nozzle=down"
+    expect register("6 COLLECT 1") == "6 ERR nosale"
   })
 }
 
@@ -275,19 +263,19 @@ test "an expiry follows the real clock, and stands still while the server is dow
     wait(4500ms)
     expect register("1 POLL").ends_with("expires=6")
     if each(false, true) {
-      power_loss()
+      stop_server(:power_loss)
       wait(1m)
-      start([])
+      start_server()
     } else {
-      set_disk_fault(:full)
+      set_disk(:full)
       wait(1m)
-      set_disk_fault(:ok)
+      set_disk(:healthy)
     }
 
     wait(5s)
-    expect send("after", "1 POLL").ends_with("expires=1")
+    expect register("1 POLL").ends_with("expires=1")
     wait(1s)
-    expect send("after", "1 POLL") == "1 OK idle nozzle=down"
+    expect register("1 POLL") == "1 OK idle nozzle=down"
   })
 }
 
@@ -344,12 +332,10 @@ test "an unused authorization keeps its terms and its time under a new limit, ac
     status = "4 OK authorized nozzle=down limit=2500 preset=10000 grades=87 expires=20"
     expect register("4 POLL") == status
 
-    if each(false, true) { power_loss() } else { send_sigterm() }
-    start([])
-    connect_to("rig", 9000)
-    expect send("after", "4 POLL") == status
+    restart(each(Stop.sigterm, Stop.power_loss))
+    expect register("4 POLL") == status
     fill(4, 87)
-    expect send("after", "4 COLLECT 1")
+    expect register("4 COLLECT 1")
       == "4 OK sale=1 grade=87 price=1599 limit=2500 preset=10000"
         + " volume=10000 amount=1599 low=10000 high=0 end=preset"
   })
@@ -495,12 +481,12 @@ const rig_commands = ["LIFT", "HANG", "SQUEEZE", "RELEASE", "STOCK", "PRESSURE",
 
 test "whatever state the disk is in, a port knows its own commands and no others" {
   with_server(() => {
-    fault = each(scenarios.DiskFault.ok, scenarios.DiskFault.full, scenarios.DiskFault.error)
-    set_disk_fault(fault)
-    expect register("1 PRICE 87 1") == if fault is :ok { "1 OK" } else { "1 ERR down" }
+    disk = each(DiskState.healthy, DiskState.full, DiskState.cannot_sync)
+    set_disk(disk)
+    expect register("1 PRICE 87 1") == if disk is :healthy { "1 OK" } else { "1 ERR down" }
 
     for word in register_commands[..] + rig_commands[..] + ["HELLO", "poll"] {
-      connect_to("rig-{word}", 9000)
+      connect_to("rig-{word}", rig_port)
       expect (send("register-{word}", "1 {word}") == "? ERR unknown") != register_commands.has(word)
       expect (send("rig-{word}", "1 {word}") == "? ERR unknown") != rig_commands.has(word)
     }
@@ -581,9 +567,9 @@ fn ticks_of_flow(pass_time: fn()) -> (Int, Int) {
 test "fuel flows in real time, however slow the disk has been" {
   with_server("real", () => {
     (flowed, elapsed) = ticks_of_flow(() => {
-      if each(false, true) { set_disk_fault(:slow(350ms)) }
+      if each(false, true) { set_disk(:slow(350ms)) }
       wait(9s)
-      set_disk_fault(:ok)
+      set_disk(:healthy)
       wait(1s)
     })
 
@@ -596,9 +582,9 @@ test "a customer gets no fuel for the time before they squeezed, while a save wa
     start_fueling(2, 93, 50_000)
     expect register("1 AUTH 5000") == "1 OK"
     expect rig("1 LIFT 87") == "1 OK"
-    set_disk_fault(:slow(3s))
+    set_disk(:slow(3s))
     wait(2500ms)
-    set_disk_fault(:ok)
+    set_disk(:healthy)
 
     squeezed = checkpoint().at
     expect rig("1 SQUEEZE 3") == "1 OK"
@@ -638,16 +624,16 @@ test "however slow the disk, each command takes effect between its request and i
 
     // The first two start a flow, and the others stop one.
     requests = ["1 SQUEEZE 3", "2 AUTH 50000", "3 RELEASE", "4 HANG", "5 STOP"]
-    for pump in [1, 3, 4] { connect_to("client-{pump}", 9000) }
+    for pump in [1, 3, 4] { connect_to("client-{pump}", rig_port) }
     earlier = [3, 4, 5].map(pump => flow_time(pump))
 
-    set_disk_fault(:slow(Duration.from_ms(save_ms)), optional: true)
+    set_disk(:slow(Duration.from_ms(save_ms)), optional: true)
     windows = tasks.map_index(5, i => {
       wait(Duration.from_ms(pauses[i]))
       timed("client-{i + 1}", requests[i])
     })
 
-    set_disk_fault(:ok)
+    set_disk(:healthy)
     wait(3s)
     for i, (sent, answered) in windows {
       (flowed, asked) = flow_time(i + 1)
@@ -670,14 +656,14 @@ test "while the disk is full, no fuel flows and the register is told" {
   with_server("real", () => {
     start_fueling(1, 87, 5000)
     wait(1s)
-    set_disk_fault(:full)
+    set_disk(:full)
     wait(1s)
     paused = register("1 POLL")
     wait(5s)
     expect register("1 STOP") == "1 ERR down"
     expect register("1 POLL") == paused
 
-    set_disk_fault(:ok)
+    set_disk(:healthy)
     wait(2s)
     expect 0 < field(register("1 POLL"), "volume") - field(paused, "volume") <= 1_400
   })
@@ -692,12 +678,11 @@ test "a power failure ends a running sale, and keeps held sales and unused autho
     running = register("1 POLL")
     held = register("2 POLL")
 
-    power_loss()
-    start([])
-    expect send("after", "1 POLL") == running.replace("fueling", "finished") + " end=power"
-    expect send("after", "2 POLL") == held
-    expect send("after", "3 POLL") == "3 OK authorized nozzle=down limit=700"
-    expect field(send("after", "1 TOTALS 89"), "volume") == field(running, "volume")
+    restart(:power_loss)
+    expect register("1 POLL") == running.replace("fueling", "finished") + " end=power"
+    expect register("2 POLL") == held
+    expect register("3 POLL") == "3 OK authorized nozzle=down limit=700"
+    expect field(register("1 TOTALS 89"), "volume") == field(running, "volume")
   })
 }
 
@@ -707,10 +692,9 @@ const data_before_terms = embed "../test/before_terms/"
 
 test "data that was saved before authorizations had terms still opens" {
   with_server(() => {
-    send_sigterm()
+    stop_server(:sigterm)
     for (name, contents) in data_before_terms { write_file("data/{name}", contents) }
-    start([])
-    connect_to("rig", 9000)
+    start_server()
 
     expect register("2 COLLECT 1")
       == "2 OK sale=1 grade=93 price=1899 limit=100 volume=527 amount=100 low=0 high=527 end=limit"
@@ -724,9 +708,8 @@ test "data that was saved before authorizations had terms still opens" {
       expect rig(request).ends_with(" OK")
     }
 
-    power_loss()
-    start([])
-    expect send("after", "1 COLLECT 1")
+    restart(:power_loss)
+    expect register("1 COLLECT 1")
       == "1 OK sale=1 grade=93 price=1899 limit=700 volume=3686 amount=700 low=0 high=3686 end=limit"
   })
 }
@@ -742,15 +725,17 @@ test "whatever fails, a sale is counted once, and matches what left the tank" {
       register("1 COLLECT 1")
     })
 
-    // If the sale was handed over, it's gone. If it's still there, it can be collected.
-    expect send("after", "1 STOP") == "1 OK"
-    status = send("after", "1 POLL")
-    if reply.starts_with("1 OK") { expect status == "1 OK idle nozzle=up" }
-    sale = if status.starts_with("1 OK finished") { send("after", "1 COLLECT 1") } else { reply }
+    reconnect()
 
-    totals = send("after", "1 TOTALS 87")
+    // If the sale was handed over, it's gone. If it's still there, it can be collected.
+    expect register("1 STOP") == "1 OK"
+    status = register("1 POLL")
+    if reply.starts_with("1 OK") { expect status == "1 OK idle nozzle=up" }
+    sale = if status.starts_with("1 OK finished") { register("1 COLLECT 1") } else { reply }
+
+    totals = register("1 TOTALS 87")
     expect field(totals, "sales") == 1
-    expect field(totals, "volume") == 20_000_000 - field(send("after", "* TANK low"), "stock")
+    expect field(totals, "volume") == 20_000_000 - field(register("* TANK low"), "stock")
     if sale.starts_with("1 OK") {
       expect totals == "1 OK sales=1 volume={field(sale, "volume")} amount={field(sale, "amount")}"
     }
@@ -765,12 +750,13 @@ test "whatever fails, a running sale keeps a limit that was accepted, and is cou
     start_fueling(1, 87, 500)
     play(["* ADVANCE 500"])
     reply = simulate(() => register("1 LIMIT {limit}"))
+    reconnect()
 
-    expect send("after", "1 STOP") == "1 OK"
-    sale = send("after", "1 COLLECT 1")
+    expect register("1 STOP") == "1 OK"
+    sale = register("1 COLLECT 1")
     expect field(sale, "limit") == limit or (field(sale, "limit") == 500 and reply != "1 OK")
     expect sale.ends_with("end=limit") == (field(sale, "limit") == 81)
-    expect send("after", "1 TOTALS 87") == "1 OK sales=1 volume=324 amount=81"
+    expect register("1 TOTALS 87") == "1 OK sales=1 volume=324 amount=81"
   })
 }
 
@@ -786,14 +772,12 @@ test "of requests that are sent together, a crash loses the reply to one change 
     for pump in pumps { start_fueling(pump, 87, 100) }
     expect rig("* ADVANCE 10000") == "* OK"
 
-    set_disk_fault(:slow(1s))
+    set_disk(:slow(1s))
     replies = send_together(pumps.map(pump => "{pump} COLLECT 1"), each(2500ms, 4500ms))
-    power_loss()
-    set_disk_fault(:ok)
-    start([])
+    restart(:power_loss)
 
     received = replies.count(reply => reply.ends_with("end=limit"))
-    gone = pumps.count(pump => send("after", "{pump} POLL") == "{pump} OK idle nozzle=up")
+    gone = pumps.count(pump => register("{pump} POLL") == "{pump} OK idle nozzle=up")
     expect 0 < gone < pumps.size
     expect received <= gone <= received + 1
   })
@@ -801,7 +785,7 @@ test "of requests that are sent together, a crash loses the reply to one change 
 
 test "a poll's reply doesn't wait for a later request to be saved" {
   with_server(() => {
-    set_disk_fault(:slow(5s))
+    set_disk(:slow(5s))
     expect send_together(["1 POLL", "1 AUTH 100"], 1s) == ["1 OK idle nozzle=down"]
   })
 }
@@ -814,12 +798,11 @@ test "a leak takes its grades off sale, even after a restart, until it's mended 
     expect rig("* ADVANCE 3000") == "* OK"
     expect register("* TANK high") == "* OK stock=20000000 pressure=0 testing=no verdict=failed"
 
-    start([])
-    connect_to("rig", 9000)
+    restart(:sigterm)
     expect rig("* LEAK high 0") == "* OK"
-    expect send("after", "1 GRADES") == "1 OK 87=ok 89=leak 91=leak 93=leak"
+    expect register("1 GRADES") == "1 OK 87=ok 89=leak 91=leak 93=leak"
     expect rig("* ADVANCE 16000") == "* OK"
-    expect send("after", "1 GRADES") == "1 OK 87=ok 89=ok 91=ok 93=ok"
+    expect register("1 GRADES") == "1 OK 87=ok 89=ok 91=ok 93=ok"
   })
 }
 
@@ -860,49 +843,8 @@ test "a blend that loses a pipe's pressure just short of its limit drifts until 
   })
 }
 
-fn main_on_faulty_disk() -> u8 {
-  with Disk = disks.FaultyDisk {} { main() }
-}
-
-fn with_faulty_disk(clock: Str = "manual", scenario: fn()) {
-  scenarios.run(main_on_faulty_disk, settings: settings(clock), () => {
-    connect_to("rig", 9000)
-    scenario()
-  })
-}
-
-// A broken disk takes writes, but can neither sync nor truncate. So the next run finds a change
-// that this one couldn't save.
-table DiskState | fault: scenarios.DiskFault {
-  healthy       | :ok
-  full          | :full
-  cannot_sync   | :error
-  broken        | :error
-}
-
-fn set_disk(disk: DiskState) {
-  set_disk_fault(disk.fault, optional: true)
-  Truncating.set(disk is not :broken)
-}
-
-type Stop = sigterm | kill | power_loss
-
-// Stops the server with its disk as it is, and starts it on a healthy one.
-fn restart(stop: Stop) {
-  match stop {
-    :sigterm => send_sigterm()
-    :kill => kill()
-    :power_loss => power_loss()
-  }
-
-  set_disk(:healthy)
-  start([])
-  connect_to("register", 8090)
-  connect_to("rig", 9000)
-}
-
 test "a poll doesn't deny an authorization that a restart may bring in" {
-  with_faulty_disk(() => {
+  with_server(() => {
     set_disk(:broken)
     expect register("1 AUTH 5000") == "1 ERR down"
     expect register("1 POLL") == "1 ERR down"
@@ -918,7 +860,7 @@ test "a poll doesn't deny an authorization that a restart may bring in" {
 }
 
 test "a change that's plainly refused leaves an earlier one in doubt" {
-  with_faulty_disk(() => {
+  with_server(() => {
     expect register("2 AUTH 1000") == "2 OK"
     set_disk(:broken)
     for _ in 0..2 {
@@ -933,7 +875,7 @@ test "a change that's plainly refused leaves an earlier one in doubt" {
 }
 
 test "a sale whose collection is in doubt is counted once" {
-  with_faulty_disk(() => {
+  with_server(() => {
     expect register("3 AUTH 1000") == "3 OK"
     fill(3, 87)
     set_disk(:broken)
@@ -944,7 +886,7 @@ test "a sale whose collection is in doubt is counted once" {
 }
 
 test "while a change is in doubt, every valid query from anyone is told so" {
-  with_faulty_disk(() => {
+  with_server(() => {
     set_disk(:broken)
     expect rig("* STOCK low 5000000") == "* ERR down"
     for (request, reply) in [
@@ -963,7 +905,7 @@ test "while a change is in doubt, every valid query from anyone is told so" {
 }
 
 test "polls alone are answered again once the disk recovers, and a kill doesn't change the answer" {
-  with_faulty_disk(each("manual", "real"), () => {
+  with_server(each("manual", "real"), () => {
     set_disk(:broken)
     expect register("5 AUTH 5000") == "5 ERR down"
     wait(each(0s, 2m))
@@ -983,7 +925,7 @@ test "polls alone are answered again once the disk recovers, and a kill doesn't 
 }
 
 test "a poll is answered as soon as a command has been, even with a refusal" {
-  with_faulty_disk(() => {
+  with_server(() => {
     set_disk(:broken)
     expect register("5 AUTH 5000") == "5 ERR down"
     wait(each(0ms, 70ms, 140ms))
@@ -994,7 +936,7 @@ test "a poll is answered as soon as a command has been, even with a refusal" {
 }
 
 test "a disk that's only full leaves nothing in doubt" {
-  with_faulty_disk(() => {
+  with_server(() => {
     expect register("6 AUTH 700") == "6 OK"
     set_disk(:full)
     expect register("6 LIMIT 900") == "6 ERR down"
@@ -1005,7 +947,7 @@ test "a disk that's only full leaves nothing in doubt" {
 }
 
 test "a tick can be in doubt too, and the sale lands once the disk recovers" {
-  with_faulty_disk("real", () => {
+  with_server("real", () => {
     start_fueling(7, 87, 1000)
     wait(1s)
     set_disk(:broken)
@@ -1085,18 +1027,20 @@ fn check_restart(stop: Stop) {
   }
 }
 
+type SpellDisk = DiskState where it is :healthy | :full | :cannot_sync | :broken
+
 // The disk gets into a state, and commands are sent. Then the server may be restarted.
-data Spell { disk: DiskState, commands: List<Command>, stop: Stop? }
+data Spell { disk: SpellDisk, commands: List<Command>, stop: Stop? }
 
 test "whatever the disk does, a restart keeps all that queries showed, and the sales add up" (
   stage: Stage,
   spells: [Spell; 3],
 ) {
-  with_faulty_disk(() => {
+  with_server(() => {
     reach(stage)
     var has_failed_to_sync = false
     for spell in spells {
-      set_disk(spell.disk)
+      set_disk(spell.disk, optional: true)
       can_sync = spell.disk is :healthy | :full
       if can_sync and has_failed_to_sync {
         wait(5s)
@@ -1121,7 +1065,7 @@ test "whatever the disk does, a restart keeps all that queries showed, and the s
 }
 
 test "whatever the disk does to the real clock, a restart keeps the fuel that a poll showed" {
-  with_faulty_disk("real", () => {
+  with_server("real", () => {
     start_fueling(1, 87, 5000)
     wait(1s)
     disk = each(DiskState.full, DiskState.cannot_sync, DiskState.broken)
@@ -1137,20 +1081,20 @@ test "whatever the disk does to the real clock, a restart keeps the fuel that a 
 
 // One register's save may end well just as another's fails.
 test "when registers race and a save fails, a restart keeps what each was told" {
-  with_faulty_disk(() => {
-    Truncating.set(false)
+  with_server(() => {
+    set_disk(:cannot_truncate)
     replies = simulate(only: [:error], () => {
       told = tasks.map_index(3, i => {
         wait(1ms * i)
         ["AUTH 100", "POLL"].map(request => send("register-{i}", "{i + 1} {request}"))
       })
 
-      kill()
-      Truncating.set(true)
+      stop_server(:kill)
+      set_disk(:healthy)
       told
     })
 
-    start([])
+    start_server()
     for i, told in replies {
       status = register("{i + 1} POLL")
       expect told[1] == status or told[1] == "{i + 1} ERR down"
