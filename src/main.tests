@@ -1,30 +1,13 @@
 // These tests run the real main on a simulated network, disk and clock.
 import tasks
-import server/scenarios {
-  becomes_true, checkpoint, connect_to, wait, write_bytes, write_bytes_until, write_file,
-}
+import server/scenarios { becomes_true, checkpoint, connect_to, wait, write_bytes, write_file }
+import ./scenes/clients { fill, finish, play, register, rig, send, send_together, start_fueling }
 import ./scenes/disks { DiskState, set_disk }
 import ./scenes/servers {
   Stop, reconnect, restart, rig_port, start_server, stop_server, with_server,
 }
 
 with scenarios, disks.Truncating = disks.Switch()
-
-// Sends a request on the named connection, which stays open. Returns the reply, which is empty if
-// there wasn't one.
-fn send(connection: Str, request: Str) -> Text {
-  reply = write_bytes_until(connection, "{request}\n", 10s, sent => sent.bytes().ends_with("\n"))
-  reply.bytes().utf8_lossy().trim_end()
-}
-
-fn register(request: Str) -> Text { send("register", request) }
-fn rig(request: Str) -> Text { send("rig", request) }
-
-fn start_fueling(pump: Int, octane: Int, limit: Int) {
-  expect register("{pump} AUTH {limit}") == "{pump} OK"
-  expect rig("{pump} LIFT {octane}") == "{pump} OK"
-  expect rig("{pump} SQUEEZE 3") == "{pump} OK"
-}
 
 // Returns the number after `name=` in a reply.
 fn field(reply: Str, name: Str) -> Int {
@@ -123,31 +106,18 @@ test "a shutdown answers a command that's waiting for the clock to catch up" {
 test "a customer pauses, tops up gently and hangs up" {
   with_server(() => {
     start_fueling(1, 87, 5000)
-    expect rig("* ADVANCE 10000") == "* OK"
-    expect rig("1 RELEASE") == "1 OK"
+    play(["* ADVANCE 10000", "1 RELEASE"])
     paused = field(register("1 POLL"), "volume")
     expect 6500 <= paused <= 6600
-    expect rig("* ADVANCE 60000") == "* OK"
+    play(["* ADVANCE 60000"])
     expect field(register("1 POLL"), "volume") == paused
 
-    for request in ["1 SQUEEZE 1", "* ADVANCE 1000", "1 HANG"] {
-      expect rig(request).ends_with(" OK")
-    }
-
+    play(["1 SQUEEZE 1", "* ADVANCE 1000", "1 HANG"])
     sale = register("1 COLLECT 1")
     expect sale.ends_with("end=hangup")
     expect 210 <= field(sale, "volume") - paused <= 220
     expect register("1 POLL") == "1 OK idle nozzle=down"
   })
-}
-
-fn play(requests: [Str]) {
-  for request in requests { expect rig(request).ends_with(" OK") }
-}
-
-// A customer squeezes for a minute, and hangs up.
-fn fill(pump: Int, octane: Int) {
-  play(["{pump} LIFT {octane}", "{pump} SQUEEZE 3", "* ADVANCE 60000", "{pump} HANG"])
 }
 
 test "a preset gives the same volume of any grade" {
@@ -279,9 +249,6 @@ test "an expiry follows the real clock, and stands still while the server is dow
   })
 }
 
-// A customer who is squeezing goes on for a minute, and hangs up.
-fn finish(pump: Int) { play(["* ADVANCE 60000", "{pump} HANG"]) }
-
 test "more cash raises a running sale's limit, and it's still one sale" {
   with_server(() => {
     start_fueling(1, 87, 1000)
@@ -410,10 +377,7 @@ test "a sale that has passed a new limit runs on until the register stops it" {
 
 test "the rig sets a tank's stock and pressure" {
   with_server(() => {
-    for request in ["* STOCK high 5000", "* PRESSURE high 120", "* ADVANCE 100"] {
-      expect rig(request) == "* OK"
-    }
-
+    play(["* STOCK high 5000", "* PRESSURE high 120", "* ADVANCE 100"])
     expect register("* TANK high") == "* OK stock=5000 pressure=120 testing=no verdict=untested"
     expect register("* TANK low") == "* OK stock=20000000 pressure=300 testing=no verdict=untested"
   })
@@ -421,7 +385,7 @@ test "the rig sets a tank's stock and pressure" {
 
 test "the rig may use each end of a setting's range" {
   with_server(() => {
-    for request in [
+    play([
       "* STOCK low 0",
       "* STOCK low 100000000",
       "* PRESSURE low 0",
@@ -436,9 +400,7 @@ test "the rig may use each end of a setting's range" {
       "32 RELEASE",
       "32 HANG",
       "* ADVANCE 3600000",
-    ] {
-      expect rig(request).ends_with(" OK")
-    }
+    ])
 
     expect register("* TANK low") == "* OK stock=100000000 pressure=0 testing=no verdict=failed"
   })
@@ -446,7 +408,7 @@ test "the rig may use each end of a setting's range" {
 
 test "the rig is told why a request was refused" {
   with_server(() => {
-    expect rig("2 LIFT 93") == "2 OK"
+    play(["2 LIFT 93"])
     for (request, reply) in [
       ("1 SQUEEZE 1", "1 ERR hung"),
       ("1 HANG", "1 ERR hung"),
@@ -498,7 +460,7 @@ test "when registers race, one authorizes the pump and one collects its sale" {
     simulate(only: [], () => {
       replies = tasks.map_index(3, i => send("register-{i}", "1 AUTH 100"))
       expect replies.sorted() == ["1 ERR busy", "1 ERR busy", "1 OK"]
-      for request in ["1 LIFT 87", "1 SQUEEZE 3", "* ADVANCE 10000"] { _ = rig(request) }
+      play(["1 LIFT 87", "1 SQUEEZE 3", "* ADVANCE 10000"])
 
       sale = "sale=1 grade=87 price=1599 limit=100 volume=625 amount=100 low=625 high=0 end=limit"
       collected = tasks.map_index(3, i => send("register-{i}", "1 COLLECT 1"))
@@ -556,7 +518,7 @@ test "when new limits race with each other and the sale's end, it lands on one t
 // that took by the scene's clock.
 fn ticks_of_flow(pass_time: fn()) -> (Int, Int) {
   start_fueling(1, 87, 5000)
-  expect rig("* ADVANCE 1000") == "* OK"
+  play(["* ADVANCE 1000"])
   began = checkpoint().at
   before = field(register("1 POLL"), "volume")
   pass_time()
@@ -581,13 +543,13 @@ test "a customer gets no fuel for the time before they squeezed, while a save wa
   with_server("real", () => {
     start_fueling(2, 93, 50_000)
     expect register("1 AUTH 5000") == "1 OK"
-    expect rig("1 LIFT 87") == "1 OK"
+    play(["1 LIFT 87"])
     set_disk(:slow(3s))
     wait(2500ms)
     set_disk(:healthy)
 
     squeezed = checkpoint().at
-    expect rig("1 SQUEEZE 3") == "1 OK"
+    play(["1 SQUEEZE 3"])
     wait(1s)
     volume = field(register("1 POLL"), "volume")
     expect 0 < volume <= 66 * (checkpoint().at - squeezed) / 100
@@ -618,9 +580,7 @@ test "however slow the disk, each command takes effect between its request and i
   with_server("real", () => {
     for pump in [3, 4, 5] { start_fueling(pump, 87, 50_000) }
     expect register("1 AUTH 50000") == "1 OK"
-    for request in ["1 LIFT 93", "2 LIFT 93", "2 SQUEEZE 3"] {
-      expect rig(request).ends_with(" OK")
-    }
+    play(["1 LIFT 93", "2 LIFT 93", "2 SQUEEZE 3"])
 
     // The first two start a flow, and the others stop one.
     requests = ["1 SQUEEZE 3", "2 AUTH 50000", "3 RELEASE", "4 HANG", "5 STOP"]
@@ -674,7 +634,7 @@ test "a power failure ends a running sale, and keeps held sales and unused autho
     start_fueling(1, 89, 5000)
     start_fueling(2, 93, 100)
     expect register("3 AUTH 700") == "3 OK"
-    expect rig("* ADVANCE 10000") == "* OK"
+    play(["* ADVANCE 10000"])
     running = register("1 POLL")
     held = register("2 POLL")
 
@@ -702,11 +662,9 @@ test "data that was saved before authorizations had terms still opens" {
       .ends_with("price=1699 limit=5000 volume=6594 amount=1120 low=4396 high=2198 end=power")
     expect register("3 TOTALS 89") == "3 OK sales=1 volume=6594 amount=1120"
 
-    expect rig("* ADVANCE 3600000") == "* OK"
+    play(["* ADVANCE 3600000"])
     expect register("1 POLL") == "1 OK authorized nozzle=down limit=700"
-    for request in ["1 LIFT 93", "1 SQUEEZE 3", "* ADVANCE 60000"] {
-      expect rig(request).ends_with(" OK")
-    }
+    play(["1 LIFT 93", "1 SQUEEZE 3", "* ADVANCE 60000"])
 
     restart(:power_loss)
     expect register("1 COLLECT 1")
@@ -719,7 +677,7 @@ test "data that was saved before authorizations had terms still opens" {
 test "whatever fails, a sale is counted once, and matches what left the tank" {
   with_server(() => {
     start_fueling(1, 87, 500)
-    expect rig("* ADVANCE 1000") == "* OK"
+    play(["* ADVANCE 1000"])
     reply = simulate(() => {
       _ = rig("* ADVANCE 60000")
       register("1 COLLECT 1")
@@ -760,17 +718,11 @@ test "whatever fails, a running sale keeps a limit that was accepted, and is cou
   })
 }
 
-// Sends the requests together, and returns the replies that arrive within that time.
-fn send_together(requests: [Text], patience: Duration) -> List<Text> {
-  reply = write_bytes_until("register", requests.join("\n") + "\n", patience, _ => false)
-  reply.bytes().utf8_lossy().lines().map(line => "{line}")
-}
-
 test "of requests that are sent together, a crash loses the reply to one change at most" {
   with_server(() => {
     pumps = [1, 2, 3, 4, 5, 6]
     for pump in pumps { start_fueling(pump, 87, 100) }
-    expect rig("* ADVANCE 10000") == "* OK"
+    play(["* ADVANCE 10000"])
 
     set_disk(:slow(1s))
     replies = send_together(pumps.map(pump => "{pump} COLLECT 1"), each(2500ms, 4500ms))
@@ -792,52 +744,50 @@ test "a poll's reply doesn't wait for a later request to be saved" {
 
 test "a leak takes its grades off sale, even after a restart, until it's mended and retested" {
   with_server(() => {
-    for request in ["* LEAK high 200", "* ADVANCE 13000"] { expect rig(request) == "* OK" }
+    play(["* LEAK high 200", "* ADVANCE 13000"])
     expect register("* TANK high")
       == "* OK stock=20000000 pressure=250 testing=yes verdict=untested"
-    expect rig("* ADVANCE 3000") == "* OK"
+    play(["* ADVANCE 3000"])
     expect register("* TANK high") == "* OK stock=20000000 pressure=0 testing=no verdict=failed"
 
     restart(:sigterm)
-    expect rig("* LEAK high 0") == "* OK"
+    play(["* LEAK high 0"])
     expect register("1 GRADES") == "1 OK 87=ok 89=leak 91=leak 93=leak"
-    expect rig("* ADVANCE 16000") == "* OK"
+    play(["* ADVANCE 16000"])
     expect register("1 GRADES") == "1 OK 87=ok 89=ok 91=ok 93=ok"
   })
 }
 
 test "a lifted nozzle cuts a leak test short at once, even if it's hung up within the tick" {
   with_server(() => {
-    for request in ["* LEAK low 500", "* ADVANCE 15900"] { expect rig(request) == "* OK" }
+    play(["* LEAK low 500", "* ADVANCE 15900"])
     expect register("* TANK low").ends_with("testing=yes verdict=untested")
-    expect rig("1 LIFT 87") == "1 OK"
+    play(["1 LIFT 87"])
     for fuel in ["low", "high"] {
       expect register("* TANK {fuel}").ends_with("testing=no verdict=untested")
     }
 
-    for request in ["1 HANG", "* ADVANCE 100"] { expect rig(request).ends_with(" OK") }
+    play(["1 HANG", "* ADVANCE 100"])
     expect register("* TANK low").ends_with("testing=no verdict=untested")
 
     // The next test takes the whole 16 s.
-    expect rig("* ADVANCE 15800") == "* OK"
+    play(["* ADVANCE 15800"])
     expect register("* TANK low").ends_with("testing=yes verdict=untested")
-    expect rig("* ADVANCE 100") == "* OK"
+    play(["* ADVANCE 100"])
     expect register("* TANK low").ends_with("testing=no verdict=failed")
   })
 }
 
 test "a blend that loses a pipe's pressure just short of its limit drifts until it's stopped" {
   with_server(() => {
-    for request in ["* ADVANCE 100", "1 LIFT 89", "1 SQUEEZE 3"] {
-      expect rig(request).ends_with(" OK")
-    }
+    play(["* ADVANCE 100", "1 LIFT 89", "1 SQUEEZE 3"])
 
     expect register("1 AUTH 2000") == "1 OK"
-    for request in ["* ADVANCE 22000", "* PRESSURE low 0"] { expect rig(request) == "* OK" }
+    play(["* ADVANCE 22000", "* PRESSURE low 0"])
     expect register("1 POLL").ends_with("volume=11733 amount=1993 low=7822 high=3911")
 
     // The limit is 39 mL away, and the 38th would be out of tolerance.
-    expect rig("* ADVANCE 10000") == "* OK"
+    play(["* ADVANCE 10000"])
     expect register("1 POLL").ends_with("volume=11770 amount=2000 low=7822 high=3948 end=blend")
     expect register("1 GRADES") == "1 OK 87=ok 89=blend 91=ok 93=ok"
   })
