@@ -1,6 +1,7 @@
 // These tests run the real main on a simulated network, disk and clock.
 import tasks
 import server/scenarios { becomes_true, checkpoint, connect_to, wait, write_bytes, write_file }
+import /test/replies { field }
 import ./scenes/clients { fill, finish, play, register, rig, send, send_together, start_fueling }
 import ./scenes/disks { DiskState, set_disk }
 import ./scenes/servers {
@@ -8,13 +9,6 @@ import ./scenes/servers {
 }
 
 with scenarios, disks.Truncating = disks.Switch()
-
-// Returns the number after `name=` in a reply.
-fn field(reply: Str, name: Str) -> Int {
-  word = reply.words().first_where(each => each.starts_with("{name}="))
-    else panic("no {name} in {reply}")
-  word.trim_prefix("{name}=").to_int() else panic("{name} isn't a number")
-}
 
 test "a price is set at one pump or at all of them, and survives a power failure" {
   with_server(() => {

@@ -1,5 +1,6 @@
 // Random days on a small forecourt, audited by a register that knows only what the replies say.
 import random
+import /test/replies { field }
 import ./register
 
 const octanes = [87, 89, 91, 93]
@@ -15,12 +16,6 @@ fn Forecourt.ask(edit self, line: Str) -> Text? {
 }
 
 fn Forecourt.answer(edit self, line: Str) -> Text { @ask(line) else panic("{line} was refused") }
-
-// Returns the number after `name=` in an answer.
-fn field(answer: Str, name: Str) -> Int {
-  word = answer.words().first_where(each => each.starts_with("{name}=")) else panic("no {name}")
-  word.trim_prefix("{name}=").to_int() else panic("{name} isn't a number")
-}
 
 fn volume_bought(cents: Int, price: Int) -> Int {
   (F64(cents * 10_000) / F64(price)).round().to_int() else panic("no volume")

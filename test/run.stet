@@ -2,16 +2,11 @@
 // and the largest requests.
 import exec
 import tasks
+import ./replies { field }
 import ./servers { Server, ask, start }
 
 const pump_count = 32
 const octanes = [87, 89, 91, 93]
-
-// Returns the number after `name=` in a reply.
-fn field(reply: Str, name: Str) -> Int {
-  word = reply.words().first_where(each => each.starts_with("{name}=")) else panic("no {name}")
-  word.trim_prefix("{name}=").to_int() else panic("{name} isn't a number")
-}
 
 fn start_every_pump(server: Server, limit: Int, terms: Str = "") {
   for pump in 1..=pump_count {
