@@ -1,10 +1,11 @@
-// These tests run the real main on a simulated network, disk and clock.
+// A change is in doubt when the store can't say whether it was saved. Until that's settled, no
+// query may give an answer that a restart could change.
 import tasks
 import server/scenarios { becomes_true, wait }
 import /test/replies { field }
-import ./scenes/clients { fill, play, register, rig, send, send_together, start_fueling }
-import ./scenes/disks { DiskState, set_disk }
-import ./scenes/servers { Stop, restart, start_server, stop_server, with_server }
+import ./clients { fill, play, register, rig, send, send_together, start_fueling }
+import ./disks { DiskState, set_disk }
+import ./servers { Stop, restart, start_server, stop_server, with_server }
 
 with scenarios, disks.Truncating = disks.Switch()
 
@@ -128,6 +129,49 @@ test "a tick can be in doubt too, and the sale lands once the disk recovers" {
   })
 }
 
+test "whatever the disk does to the real clock, a restart keeps the fuel that a poll showed" {
+  with_server("real", () => {
+    start_fueling(1, 87, 5000)
+    wait(1s)
+    disk = each(DiskState.full, DiskState.cannot_sync, DiskState.broken)
+    set_disk(disk)
+    wait(1s)
+    status = register("1 POLL")
+    restart(each(Stop.all))
+    if disk is :full or status != "1 ERR down" {
+      expect register("1 POLL") == status.replace("fueling", "finished") + " end=power"
+    }
+  })
+}
+
+// One register's save may end well just as another's fails.
+test "when registers race and a save fails, a restart keeps what each was told" {
+  with_server(() => {
+    set_disk(:cannot_truncate)
+    replies = simulate(only: [:error], () => {
+      told = tasks.map_index(3, i => {
+        wait(1ms * i)
+        ["AUTH 100", "POLL"].map(request => send("register-{i}", "{i + 1} {request}"))
+      })
+
+      stop_server(:kill)
+      set_disk(:healthy)
+      told
+    })
+
+    start_server()
+    for i, told in replies {
+      status = register("{i + 1} POLL")
+      expect told[1] == status or told[1] == "{i + 1} ERR down"
+      if told[0] == "{i + 1} OK" {
+        expect status == "{i + 1} OK authorized nozzle=down limit=100"
+      }
+    }
+  })
+}
+
+// ## Drawn commands, states of the disk and restarts
+
 // Each of these changes something that `look` shows, if pump 1 is ready for it.
 table Command | port: Literal | request: Literal {
   authorize   | "register"    | "1 AUTH 1000 expires=3600"
@@ -226,46 +270,5 @@ test "whatever the disk does, a restart keeps all that queries showed, and the s
     }
 
     check_restart(:kill)
-  })
-}
-
-test "whatever the disk does to the real clock, a restart keeps the fuel that a poll showed" {
-  with_server("real", () => {
-    start_fueling(1, 87, 5000)
-    wait(1s)
-    disk = each(DiskState.full, DiskState.cannot_sync, DiskState.broken)
-    set_disk(disk)
-    wait(1s)
-    status = register("1 POLL")
-    restart(each(Stop.all))
-    if disk is :full or status != "1 ERR down" {
-      expect register("1 POLL") == status.replace("fueling", "finished") + " end=power"
-    }
-  })
-}
-
-// One register's save may end well just as another's fails.
-test "when registers race and a save fails, a restart keeps what each was told" {
-  with_server(() => {
-    set_disk(:cannot_truncate)
-    replies = simulate(only: [:error], () => {
-      told = tasks.map_index(3, i => {
-        wait(1ms * i)
-        ["AUTH 100", "POLL"].map(request => send("register-{i}", "{i + 1} {request}"))
-      })
-
-      stop_server(:kill)
-      set_disk(:healthy)
-      told
-    })
-
-    start_server()
-    for i, told in replies {
-      status = register("{i + 1} POLL")
-      expect told[1] == status or told[1] == "{i + 1} ERR down"
-      if told[0] == "{i + 1} OK" {
-        expect status == "{i + 1} OK authorized nozzle=down limit=100"
-      }
-    }
   })
 }
