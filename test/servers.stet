@@ -7,19 +7,21 @@ import settings
 
 pub data Server { process: exec.Child, register: net.Conn, rig: net.Conn }
 
-pub fn start(clock: Str) -> Server {
+// The first of the ports that a script may use has the offset 0.
+fn free_port(offset: Int) -> net.Port {
+  first = settings.port("PORT") else panic("PORT isn't set")
+  net.Port.of(Int(first) + offset) else panic("PORT is too high")
+}
+
+// The server that this runs listens for the register at `offset`, and for the rig on the next port.
+pub fn command(clock: Str, offset: Int = 0) -> exec.Command {
   program = Env.get("PROGRAM") else panic("PROGRAM isn't set")
-  port = settings.port("PORT") else panic("PORT isn't set")
-  rig_port = net.Port.of(Int(port) + 1) else panic("PORT is too high")
-  command = exec.any_program(program, [
-    "--listen",
-    "127.0.0.1:{port}",
-    "--rig",
-    "127.0.0.1:{rig_port}",
-    "--clock",
-    clock,
-  ])
-  :started(process) = exec.start(command, exec.Start { output: :pipe, error: :inherit })
+  (listen, rig) = ("127.0.0.1:{free_port(offset)}", "127.0.0.1:{free_port(offset + 1)}")
+  exec.any_program(program, ["--listen", listen, "--rig", rig, "--clock", clock])
+}
+
+pub fn start(clock: Str) -> Server {
+  :started(process) = exec.start(command(clock), exec.Start { output: :pipe, error: :inherit })
     else panic("the server didn't start")
 
   output = Exec.stream(process, :output) else panic("the server has no output")
@@ -30,8 +32,8 @@ pub fn start(clock: Str) -> Server {
 
   Server {
     process,
-    register: net.connect("127.0.0.1", port),
-    rig: net.connect("127.0.0.1", rig_port),
+    register: net.connect("127.0.0.1", free_port(0)),
+    rig: net.connect("127.0.0.1", free_port(1)),
   }
 }
 

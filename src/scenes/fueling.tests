@@ -1,7 +1,7 @@
 // A customer at the nozzle, and trouble with a blend, a tank or a pipe.
 import server/scenarios
 import /test/replies { field }
-import ./clients { play, register, start_fueling }
+import ./clients { play, register, rig, start_fueling }
 import ./disks
 import ./servers { restart, with_server }
 
@@ -24,6 +24,22 @@ test "a customer pauses, tops up gently and hangs up" {
   })
 }
 
+test "a sale ends when its tank runs dry, and its nozzle gives nothing to the next authorization" {
+  with_server(() => {
+    expect register("1 AUTH 5000") == "1 OK"
+    play(["* STOCK high 1000", "1 LIFT 93", "1 SQUEEZE 3", "* ADVANCE 5000"])
+    expect register("1 COLLECT 1")
+      == "1 OK sale=1 grade=93 price=1899 limit=5000 volume=1000 amount=190 low=0 high=1000 end=supply"
+
+    expect register("1 AUTH 500") == "1 OK"
+    expect rig("1 LIFT 87") == "1 ERR lifted"
+    play(["1 SQUEEZE 3", "* ADVANCE 1000"])
+    expect register("1 POLL") == "1 OK authorized nozzle=up limit=500"
+    play(["1 HANG"])
+    expect register("1 STOP") == "1 OK"
+  })
+}
+
 test "a blend that loses a pipe's pressure just short of its limit drifts until it's stopped" {
   with_server(() => {
     play(["* ADVANCE 100", "1 LIFT 89", "1 SQUEEZE 3"])
@@ -36,6 +52,36 @@ test "a blend that loses a pipe's pressure just short of its limit drifts until 
     play(["* ADVANCE 10000"])
     expect register("1 POLL").ends_with("volume=11770 amount=2000 low=7822 high=3948 end=blend")
     expect register("1 GRADES") == "1 OK 87=ok 89=blend 91=ok 93=ok"
+  })
+}
+
+test "a leak is reported before an empty tank, and that before a blend, which only a reset clears" {
+  with_server(() => {
+    play(["* PRESSURE high 0"])
+    for pump in [2, 3] { start_fueling(pump, 89, 5000) }
+    play(["* ADVANCE 5000", "2 HANG", "3 HANG"])
+    expect register("2 GRADES") == "2 OK 87=ok 89=blend 91=ok 93=ok"
+    play(["* STOCK high 0"])
+    expect register("2 GRADES") == "2 OK 87=ok 89=empty 91=empty 93=empty"
+    play(["* LEAK low 500", "* ADVANCE 16000"])
+    expect register("2 GRADES") == "2 OK 87=leak 89=leak 91=leak 93=empty"
+
+    play(["* LEAK low 0", "* STOCK high 20000000", "* PRESSURE high 300", "* ADVANCE 16000"])
+    expect register("3 GRADES") == "3 OK 87=ok 89=blend 91=ok 93=ok"
+    expect register("* RESET") == "* OK"
+    for pump in [2, 3] {
+      expect register("{pump} GRADES") == "{pump} OK 87=ok 89=ok 91=ok 93=ok"
+    }
+  })
+}
+
+test "a pipe with no pressure gives no fuel, and leaks just while a customer squeezes for it" {
+  with_server(() => {
+    play(["* ADVANCE 16000", "* PRESSURE high 0", "* LEAK high 600"])
+    start_fueling(4, 93, 500)
+    play(["* ADVANCE 60000", "4 RELEASE", "* ADVANCE 60000"])
+    expect register("4 POLL") == "4 OK authorized nozzle=up grade=93 limit=500"
+    expect register("* TANK high") == "* OK stock=19999400 pressure=0 testing=no verdict=passed"
   })
 }
 

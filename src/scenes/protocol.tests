@@ -22,6 +22,25 @@ test "a poll's reply doesn't wait for a later request to be saved" {
   })
 }
 
+test "numbers may have leading zeros, and words may have tabs or several spaces between them" {
+  with_server(() => {
+    expect register("007\tAUTH  0500 preset=0100 grades=087") == "007 OK"
+    expect register("7 POLL") == "7 OK authorized nozzle=down limit=500 preset=100 grades=87"
+  })
+}
+
+test "a bad argument is reported before a bad address, unless the rig is setting up the forecourt" {
+  with_server(() => {
+    for request in ["33 AUTH 0", "33 LIMIT 0", "33 POLL now", "33 TOTALS 88"] {
+      expect register(request) == "33 ERR args"
+    }
+
+    expect rig("33 LIFT 88") == "33 ERR args"
+    expect register("1 TANK diesel") == "1 ERR args"
+    for request in ["1 STOCK diesel 5", "1 ADVANCE 150"] { expect rig(request) == "1 ERR address" }
+  })
+}
+
 test "a line may have 256 bytes, and a longer one closes the connection without being run" {
   with_server(() => {
     expect register("1 AUTH 100".pad_end(256)) == "1 OK"
