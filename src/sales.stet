@@ -43,8 +43,8 @@ pub fn Sale.volume(self) -> Int { @fuel.volume() }
 
 // What the customer owes, in cents.
 pub fn Sale.amount(self) -> Int {
-  // **The limit.** No sale costs more than was authorized, and one that's full costs exactly that,
-  // unless it was filled to its preset.
+  // **The limit.** No sale costs more than its current limit, and one that's full costs exactly
+  // that, unless it was filled to its preset.
   claim 0 <= result <= @limit
   claim if @room() == 0 and not @stops_at_preset() { result == @limit }
 
@@ -59,7 +59,7 @@ pub fn Sale.stops_at_preset(self) -> Bool {
   @preset is some(most) and most < money.volume_for(@limit, @price)
 }
 
-// How much more fuel the authorization allows.
+// How much more fuel its limit and its preset allow.
 pub fn Sale.room(self) -> Volume {
   // The claims on landing go by this, so it's just what's left to the nearer of the two.
   spec to_limit = money.volume_for(@limit, @price) - @fuel.low - @fuel.high

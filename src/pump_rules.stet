@@ -1,0 +1,155 @@
+// The rules that a pump is proved to keep. None of them runs. They're a part of pumps.stet so that
+// they can read a pump's private fields.
+part of pumps
+
+// ## From an authorization to a finished sale
+
+// **The terms.** A sale begins only under an authorization that allows its grade, with its limit
+// and preset, and the price that's posted then, less its discount. It keeps them, and never loses
+// fuel or disappears before it's finished.
+pub spec fn keeps_terms(before: Pump, after: Pump) -> Bool {
+  match (before.phase, after.phase) {
+    (:idle, :fueling(_) | :finished(_, _)) => false
+    (:authorized(terms), :authorized(later)) => only_aged(terms, later)
+    (:authorized(terms), :fueling(sale) | :finished(sale, _)) => sale.limit == terms.limit
+      and sale.preset == terms.preset
+      and is_allowed(terms, sale.grade)
+      and is_priced(sale, before.prices[Int(sale.grade)], terms)
+    (:fueling(earlier), :fueling(sale) | :finished(sale, _)) => sale.limit == earlier.limit
+      and sale.preset == earlier.preset
+      and sale.price == earlier.price
+      and sale.discount == earlier.discount
+      and sale.grade == earlier.grade
+      and sale.fuel.low >= earlier.fuel.low
+      and sale.fuel.high >= earlier.fuel.high
+    (:fueling(_), _) => false
+    else => true
+  }
+}
+
+// A sale shows what was really taken off, and only if it was given a discount.
+spec fn is_priced(sale: Sale, posted: Int, terms: Authorization) -> Bool {
+  match (terms.discount, sale.discount) {
+    (none, none) => sale.price == posted
+    (some(given), some(taken)) => taken == min(given, posted - 1) and sale.price + taken == posted
+    else => false
+  }
+}
+
+pub spec fn is_allowed(terms: Authorization, grade: Grade) -> Bool {
+  if terms.grades is some(named) { named[Int(grade)] } else { true }
+}
+
+// **The landing.** A sale ends with `preset`, at exactly that volume, if that's less than its money
+// buys. Otherwise it ends with `limit`, and costs exactly that.
+pub spec fn has_landed(sale: Sale, ending: Ending) -> Bool {
+  paid_for = money.volume_for(sale.limit, sale.price)
+  if sale.preset is some(most) and most < paid_for {
+    ending is :preset and sale.volume() == most
+  } else {
+    ending is :limit and sale.volume() == paid_for and sale.amount() == sale.limit
+  }
+}
+
+// **The totals.** A sale is added to its grade's total as it finishes, and nothing else moves one.
+pub spec fn totals_follow_sales(before: Pump, after: Pump) -> Bool {
+  every grade: Grade {
+    (was, now) = (before.totals[Int(grade)], after.totals[Int(grade)])
+    if before.phase is not :finished(_, _)
+        and after.phase is :finished(sale, _)
+        and sale.grade == grade {
+      now.sales == was.sales + 1
+        and now.volume == was.volume + sale.volume()
+        and now.amount == was.amount + sale.amount()
+    } else {
+      now == was
+    }
+  }
+}
+
+// ## An expiry
+
+// **The expiry.** Each tick that gives no fuel comes off an authorization's time, whatever the
+// customer is doing, and the last one withdraws it. Nothing else about the pump changes.
+pub spec fn waited(before: Pump, after: Pump, ticks: Int) -> Bool {
+  :authorized(terms) = before.phase else return after == before
+  left = terms.ticks_left else return after == before
+  (after.nozzle, after.prices, after.totals, after.locked)
+      == (before.nozzle, before.prices, before.totals, before.locked)
+    and match after.phase {
+      :authorized(later) => only_aged(terms, later) and later.ticks_left == some(left - ticks)
+      :idle => left <= ticks
+      :fueling(_) | :finished(_, _) => false
+    }
+}
+
+// An authorization never gains time, or loses its expiry, and keeps its other terms.
+spec fn only_aged(earlier: Authorization, later: Authorization) -> Bool {
+  later == Authorization { ..earlier, ticks_left: later.ticks_left }
+    and match (earlier.ticks_left, later.ticks_left) {
+      (none, none) => true
+      (some(was), some(now)) => now <= was
+      else => false
+    }
+}
+
+// ## A new limit
+
+// **A new limit.** It's the same authorization, or the same sale with the same fuel at the same
+// price. The sale runs on if it has room for more, and has landed if it hasn't.
+pub spec fn keeps_all_but_limit(before: Pump, after: Pump) -> Bool {
+  match (before.phase, after.phase) {
+    (:authorized(earlier), :authorized(terms)) => terms
+      == Authorization { ..earlier, limit: terms.limit }
+    (:fueling(earlier), :fueling(sale)) => is_same_fill(earlier, sale) and sale.room() > 0
+    (:fueling(earlier), :finished(sale, ending)) =>
+      is_same_fill(earlier, sale) and has_landed(sale, ending)
+    else => false
+  }
+}
+
+spec fn is_same_fill(earlier: Sale, later: Sale) -> Bool {
+  (later.grade, later.price, later.fuel, later.preset, later.discount)
+    == (earlier.grade, earlier.price, earlier.fuel, earlier.preset, earlier.discount)
+}
+
+// The limit of its authorization, or of the sale that's running or held.
+pub spec fn Pump.limit(self) -> Int? {
+  match @phase {
+    :idle => none
+    :authorized(terms) => terms.limit
+    :fueling(sale) | :finished(sale, _) => sale.limit
+  }
+}
+
+// Whether it has an unused authorization, or a running sale with no more fuel than this limit buys.
+pub spec fn Pump.can_take_limit(self, limit: Limit) -> Bool {
+  match @phase {
+    :authorized(_) => true
+    :fueling(sale) => sale.volume() <= money.volume_for(limit, sale.price)
+    :idle | :finished(_, _) => false
+  }
+}
+
+// ## Fuel
+
+// Whether a customer who has chosen this grade is entitled to more fuel.
+pub spec fn is_owed(phase: Phase, grade: Grade) -> Bool {
+  match phase {
+    :authorized(terms) => is_allowed(terms, grade)
+    :fueling(sale) => sale.room() > 0
+    :idle | :finished(_, _) => false
+  }
+}
+
+spec fn metered(phase: Phase) -> Mix {
+  if phase is :fueling(sale) | :finished(sale, _) { sale.fuel } else { Mix {} }
+}
+
+// How much of a fuel is in the sale that's running or held.
+pub spec fn Pump.meter(self, fuel: Fuel) -> Int { metered(@phase).part(fuel) }
+
+// Whether a customer is squeezing for a grade that has this fuel, and is entitled to it.
+pub spec fn Pump.is_asking_for(self, fuel: Fuel) -> Bool {
+  @nozzle is :lifted(grade, some(_)) and grade.needs(fuel) and is_owed(@phase, grade)
+}
