@@ -153,3 +153,78 @@ pub spec fn Pump.meter(self, fuel: Fuel) -> Int { metered(@phase).part(fuel) }
 pub spec fn Pump.is_asking_for(self, fuel: Fuel) -> Bool {
   @nozzle is :lifted(grade, some(_)) and grade.needs(fuel) and is_owed(@phase, grade)
 }
+
+// ## One tick of `dispense`, which draws `drawn` from the tanks
+
+spec fn passes_no_shut_valve(open: Valves, drawn: Mix) -> Bool {
+  (open.low != 0 or drawn.low == 0) and (open.high != 0 or drawn.high == 0)
+}
+
+// The sale gains just what was drawn.
+spec fn meters_all_it_drew(before: Pump, after: Pump, drawn: Mix) -> Bool {
+  if before.phase is not :finished(_, _) {
+    metered(after.phase).low == metered(before.phase).low + drawn.low
+      and metered(after.phase).high == metered(before.phase).high + drawn.high
+  } else {
+    drawn == Mix {}
+  }
+}
+
+// Nobody gets fuel without squeezing the trigger, or gets a blend that has failed or a grade that's
+// barred.
+spec fn Pump.may_get_fuel(self) -> Bool {
+  @nozzle is :lifted(grade, some(_)) and not @is_locked(grade) and is_owed(@phase, grade)
+}
+
+// A customer who is authorized and squeezing gets fuel at steady pressures, unless their blend has
+// to be stopped. A fuel that isn't in their grade makes no difference.
+spec fn Pump.must_get_fuel(self, pressures: Pressures, stock: Mix) -> Bool {
+  @may_get_fuel()
+    and @nozzle is :lifted(grade, _)
+    and pressures.can_feed(grade)
+    and (stock.low > 0 or grade is :premium)
+    and (stock.high > 0 or grade is :regular)
+}
+
+// The last 120 mL come slowly, whatever the trigger says, even in a sale's first tick.
+spec fn lands_gently(after: Pump, drawn: Mix) -> Bool {
+  :fueling(sale) | :finished(sale, _) = after.phase else return true
+  sale.room() >= 120 or drawn.volume() <= 6
+}
+
+// The price isn't fixed until fuel flows, and a sale that has no more room is over.
+spec fn begins_and_ends_by_its_fuel(before: Pump, after: Pump, drawn: Mix) -> Bool {
+  match after.phase {
+    :fueling(sale) => (before.phase is not :authorized(_) or sale.volume() > 0)
+      and (drawn.volume() == 0 or sale.room() > 0)
+    :finished(sale, ending) if ending is :limit | :preset =>
+      after.phase == before.phase or has_landed(sale, ending)
+    else => true
+  }
+}
+
+// **Failed blends.** A pump locks the blend that it had to stop, and no other grade.
+spec fn locks_just_the_failed_blend(before: Pump, after: Pump) -> Bool {
+  every grade: Grade {
+    has_failed =
+      after.phase != before.phase and after.phase is :finished(sale, :blend) and sale.grade == grade
+    after.is_locked(grade) == (before.is_locked(grade) or has_failed)
+      and (grade.is_blend() or not has_failed)
+  }
+}
+
+// It stops a blend only if this tick's fuel would have taken it out of tolerance.
+spec fn stops_blend_only_if_needed(
+  before: Pump,
+  after: Pump,
+  last_read: Pressures,
+  actual: Pressures,
+  stock: Mix,
+) -> Bool {
+  if after.phase is :finished(sale, :blend) and after.phase != before.phase {
+    before.nozzle is :lifted(_, some(notch))
+      and not sale.can_take(blender.flow(sale, notch, last_read, actual).up_to(stock))
+  } else {
+    true
+  }
+}

@@ -235,66 +235,17 @@ pub fn Pump.valves(self, last_read: Pressures) -> Valves {
 // Runs one tick, and returns what it drew from the tanks, which hold `stock`.
 pub fn Pump.dispense(edit self, last_read: Pressures, actual: Pressures, stock: Mix) -> Mix {
   claim result.low <= stock.low and result.high <= stock.high
-
-  // Nothing passes a valve that's shut.
-  claim if (old self).valves(last_read).low == 0 { result.low == 0 }
-  claim if (old self).valves(last_read).high == 0 { result.high == 0 }
-
-  // The sale gains just what was drawn.
-  claim if old @phase is not :finished(_, _) {
-    metered(@phase).low == metered(old @phase).low + result.low
-      and metered(@phase).high == metered(old @phase).high + result.high
-  } else {
-    result == Mix {}
-  }
-
-  // Nobody gets fuel without squeezing the trigger, or gets a blend that has failed or a grade
-  // that's barred.
-  claim if result.volume() > 0 {
-    old @nozzle is :lifted(grade, some(_))
-      and not old @is_locked(grade)
-      and is_owed(old @phase, grade)
-  }
-
-  // A customer who is authorized and squeezing gets fuel, unless their sale has to end. A fuel
-  // that isn't in their grade makes no difference.
-  spec is_waiting = old @nozzle is :lifted(grade, some(_))
-    and not old @is_locked(grade)
-    and actual.can_feed(grade)
-    and (stock.low > 0 or grade is :premium)
-    and (stock.high > 0 or grade is :regular)
-    and is_owed(old @phase, grade)
-
-  claim if is_waiting and actual == last_read {
+  claim passes_no_shut_valve((old self).valves(last_read), result)
+  claim meters_all_it_drew(old self, self, result)
+  claim if result.volume() > 0 { (old self).may_get_fuel() }
+  claim if (old self).must_get_fuel(actual, stock) and actual == last_read {
     result.volume() > 0 or @phase is :finished(_, :blend)
   }
 
-  // It lands gently, whatever the trigger says, even in a sale's first tick.
-  claim if @phase is :fueling(sale) | :finished(sale, _) and sale.room() < 120 {
-    result.volume() <= 6
-  }
-
-  // The price isn't fixed until fuel flows, and a sale that has no more room is over.
-  claim if @phase is :fueling(sale) and old @phase is :authorized(_) { sale.volume() > 0 }
-  claim if @phase is :fueling(sale) and result.volume() > 0 { sale.room() > 0 }
-  claim if @phase is :finished(sale, ending)
-      and ending is :limit | :preset
-      and @phase != old @phase {
-    has_landed(sale, ending)
-  }
-
-  // **Failed blends.** It locks the blend that it had to stop, and no other grade.
-  claim every grade: Grade {
-    has_failed = @phase != old @phase and @phase is :finished(sale, :blend) and sale.grade == grade
-    @is_locked(grade) == (old @is_locked(grade) or has_failed)
-      and (grade.is_blend() or not has_failed)
-  }
-
-  // It stops a blend only if this tick's fuel would have taken it out of tolerance.
-  claim if @phase is :finished(sale, :blend) and @phase != old @phase {
-    old @nozzle is :lifted(_, some(squeeze))
-      and not sale.can_take(blender.flow(sale, squeeze, last_read, actual).up_to(stock))
-  }
+  claim lands_gently(self, result)
+  claim begins_and_ends_by_its_fuel(old self, self, result)
+  claim locks_just_the_failed_blend(old self, self)
+  claim stops_blend_only_if_needed(old self, self, last_read, actual, stock)
 
   (current, notch) = @demand() else return Mix {}
   drawn = blender.flow(current, notch, last_read, actual).up_to(stock)
