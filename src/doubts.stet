@@ -20,8 +20,8 @@ fn Tally.count(self) -> Int { @raised }
 fn Tally.settle_first(edit self, count: Int) { @settled = max(@settled, count) }
 fn Tally.are_open(self) -> Bool { @settled < @raised }
 
-// A change that's on its way to the store. Unless it's told how that ended, it leaves a doubt, even
-// if its task is stopped.
+// A change that's on its way to the store. One of the three methods below says how it ended. If its
+// task is stopped before that, nobody knows, so the cleanup leaves a doubt.
 pub unique type Attempt { earlier_doubts: Int } cleanup Doubts.raise()
 
 pub fn Attempt.new() -> Attempt { Attempt { earlier_doubts: Doubts.count() } }
@@ -34,6 +34,12 @@ pub fn Attempt.was_answered(take self) {
 
 // The store turned it away, which says nothing about the earlier ones.
 pub fn Attempt.had_no_effect(take self) { @cancel_cleanup() }
+
+// The store couldn't say whether it's on the disk, so it's in doubt.
+pub fn Attempt.may_have_been_saved(take self) {
+  Doubts.raise()
+  @cancel_cleanup()
+}
 
 // Returns false if the task is canceled first.
 pub fn wait_for_one() -> Bool { doubt_raised.wait_until(forever, () => Doubts.are_open()) }

@@ -3,7 +3,7 @@ import tasks
 
 with Doubts = Tally()
 
-fn leave_a_doubt() { _ = Attempt() }
+fn leave_a_doubt() { Attempt().may_have_been_saved() }
 
 test "a doubt lasts until a later change is answered" {
   Attempt().had_no_effect()
@@ -25,6 +25,11 @@ test "a change that began before a doubt neither settles it nor brings it back" 
   Attempt().was_answered()
   second.was_answered()
   expect not Doubts.are_open()
+}
+
+test "a change whose ending is never told is in doubt" {
+  _ = Attempt()
+  expect Doubts.are_open()
 }
 
 test "a change whose task is stopped is in doubt" {

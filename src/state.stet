@@ -52,7 +52,8 @@ pub fn change(event: Event) -> Text {
   ) catch e {
     match e {
       Refusal(_) => attempt.was_answered()
-      error.Error(failure) => if failure.had_no_effect() { attempt.had_no_effect() }
+      error.Error(failure) if failure.had_no_effect() => attempt.had_no_effect()
+      error.Error(_) => attempt.may_have_been_saved()
     }
 
     fail e
@@ -63,14 +64,17 @@ pub fn change(event: Event) -> Text {
 }
 
 // Runs until it's canceled. A doubt lasts until the store answers a change, and no other may come.
-// A probe writes nothing, so it gets through even if the disk is full by then.
 pub fn settle_doubts() {
   while doubts.wait_for_one() {
-    _ = change(:probe) catch _ {
-      if tasks.sleep(retry_interval) is not :woke { return }
-      continue
-    }
+    if not probe_store() and tasks.sleep(retry_interval) is not :woke { return }
   }
+}
+
+// Returns whether the store answered, which settles the doubts so far. A probe writes nothing, so
+// it gets through even if the disk is full by then.
+fn probe_store() -> Bool {
+  _ = change(:probe) catch _ { return false }
+  true
 }
 
 fn apply(edit forecourt: Forecourt, event: Event) -> Text {
