@@ -33,7 +33,7 @@ fn serve(client: talk.Client, address: net.Address) {
     address.host,
     address.port,
     talk.options,
-    port => Console.line("{client.title} on {address.line_with_port(port)}"),
+    port => Console.line("{client} on {address.line_with_port(port)}"),
     connection => talk.handle_connection(edit connection, client),
     talk.send_goodbye,
   )

@@ -9,8 +9,9 @@ import ./refusal { Refusal }
 import ./sales { Sale }
 import ./wire { Request }
 
-// Whether it's one of the commands that `run` carries out.
-pub fn can_run(command: Str) -> Bool {
+// Whether it's a command that can change the forecourt. `run` carries those out, and `query`
+// answers the others.
+pub fn is_change(command: Str) -> Bool {
   command is "AUTH" | "LIMIT" | "COLLECT" | "PRICE" | "STOP" | "RESET"
 }
 
@@ -57,7 +58,7 @@ pub fn run(edit forecourt: Forecourt, request: Request) -> Text {
 
   claim if commands.must_accept(request, old forecourt) { succeeds }
   claim if succeeds { commands.register_was_heard(request, forecourt) }
-  claim if succeeds { can_run(request.command) }
+  claim if succeeds { is_change(request.command) }
 
   match request.command {
     "AUTH" => {

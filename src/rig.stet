@@ -10,7 +10,8 @@ import ./wire { Request }
 // Other clients wait while time is advanced, so one request may only do so much.
 const max_advance = 1h
 
-pub fn can_run(command: Str) -> Bool {
+// Whether it's a command that can change the forecourt, as all of the rig's can.
+pub fn is_change(command: Str) -> Bool {
   command is "LIFT" | "SQUEEZE" | "RELEASE" | "HANG" | "STOCK" | "PRESSURE" | "LEAK" | "ADVANCE"
 }
 
@@ -23,7 +24,7 @@ pub fn run(edit forecourt: Forecourt, request: Request) {
 
   claim if succeeds { commands.rig_was_heard(request, forecourt) }
   claim if commands.is_register_work(request) { fails }
-  claim if succeeds { can_run(request.command) }
+  claim if succeeds { is_change(request.command) }
 
   match request.command {
     "LIFT" => {

@@ -16,10 +16,7 @@ const max_line_size = 256
 pub const options: listener.Options = listener.Options { idle_timeout: 1h, read_timeout: 1m }
 
 // Each has a port of its own, so a register can't do what only a customer could.
-pub table Client | title: Literal {
-  register       | "register"
-  rig            | "rig"
-}
+pub type Client = register | rig
 
 pub fn handle_connection(edit connection: listener.Connection, client: Client) {
   loop {
@@ -40,15 +37,14 @@ pub fn handle_connection(edit connection: listener.Connection, client: Client) {
 fn respond(client: Client, line: [u8]) -> Text? {
   request = wire.split(line) catch _ { return none }
   answer = carry_out(client, request) catch e {
-    match e {
+    if e is error.Error(failure) { Log.line("can't save a change: {failure}") }
+    reason = match e {
       Refusal(:unknown) => return none
-      Refusal(reason) => return "{request.address} ERR {reason.name}"
-      state.InDoubt(_) => return "{request.address} ERR down"
-      error.Error(failure) => {
-        Log.line("can't save a change: {failure}")
-        return "{request.address} ERR down"
-      }
+      Refusal(refusal) => refusal.name
+      state.InDoubt(_) | error.Error(_) => "down"
     }
+
+    return "{request.address} ERR {reason}"
   }
 
   if answer.is_empty() { "{request.address} OK" } else { "{request.address} OK {answer}" }
@@ -59,8 +55,8 @@ fn carry_out(client: Client, request: wire.Request) -> Text {
 
   // A store whose disk is failing runs no change, so it can't be left to spot an unknown command.
   event: state.Event = match client {
-    :register if register.can_run(request.command) => :register(request)
-    :rig if rig.can_run(request.command) => :rig(request)
+    :register if register.is_change(request.command) => :register(request)
+    :rig if rig.is_change(request.command) => :rig(request)
     else => fail Refusal.unknown
   }
 

@@ -30,6 +30,10 @@ pub fn start(clock: Str) -> Server {
     printed.extend(output.next() else panic("the server didn't listen on both ports"))
   }
 
+  for line in ["register on 127.0.0.1:{free_port(0)}\n", "rig on 127.0.0.1:{free_port(1)}\n"] {
+    if not printed.contains(line) { panic("the server didn't print {line}") }
+  }
+
   Server {
     process,
     register: net.connect("127.0.0.1", free_port(0)),
