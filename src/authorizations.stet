@@ -2,6 +2,7 @@
 import server/store
 import ./fuels { Grade, PerGrade }
 import ./money { Limit }
+import ./ticks { ticks_per_second }
 
 // The most fuel that a sale may have, in millilitres.
 pub type Preset = Int where 1 <= it <= 9_999_999
@@ -11,8 +12,6 @@ pub type Discount = Int where 1 <= it <= 9_999
 
 // In seconds of the forecourt's time.
 pub type Expiry = Int where 1 <= it <= 3_600
-
-pub const ticks_per_second = 10
 
 // An authorization with no time left is withdrawn, so there's no such thing as an expired one.
 pub type TicksLeft = Int where 1 <= it <= 3_600 * ticks_per_second

@@ -5,8 +5,6 @@ import ./fuels { Fuel, Grade, Mix, Pressures }
 import ./pipes { Pipe }
 import ./pumps { Pump }
 
-pub const tick_length = 100ms
-
 pub const pump_count = 32
 pub type Address = Int where 1 <= it <= pump_count
 

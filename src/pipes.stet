@@ -4,6 +4,7 @@
 // sags too far, the pipe has failed, and it's shut until it passes.
 import server/store
 import ./fuels { Pressure }
+import ./ticks { ticks_per_minute, ticks_per_second }
 
 // In millilitres, up to a tank of 100,000 L.
 pub type Stock = Int where 0 <= it <= 100_000_000
@@ -14,9 +15,8 @@ pub type Leak = Int where 0 <= it <= 100_000
 // The valves' total opening that halves a pipe's pressure. It's ten of them, wide open.
 const halving_opening = 10_000
 
-const ticks_per_minute = 600
-const idle_ticks = 100  // before a test
-const test_ticks = 60
+const idle_ticks = 10 * ticks_per_second  // before a test
+const test_ticks = 6 * ticks_per_second
 
 const sag_per_millilitre = 5  // the pressure that a sealed pipe loses
 const failing_sag = 95        // That takes 190 mL a minute, or about 3 US gallons an hour.

@@ -5,6 +5,7 @@ import ./forecourts { Forecourt }
 import ./fuels { Fuel, Pressure }
 import ./pipes { Leak, Stock }
 import ./refusal { Refusal }
+import ./ticks { tick_ms }
 import ./wire { Request }
 
 // Other clients wait while time is advanced, so one request may only do so much.
@@ -58,7 +59,6 @@ pub fn run(edit forecourt: Forecourt, request: Request) {
     "ADVANCE" => {
       request.no_pump()
       ms = wire.number(request.one_argument())
-      tick_ms = forecourts.tick_length.ms()
       if ms > max_advance.ms() or ms % tick_ms != 0 { fail Refusal.args }
       forecourt.advance(ms / tick_ms)
     }

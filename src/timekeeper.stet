@@ -1,7 +1,7 @@
 // Moves the forecourt along in real time.
 import tasks
-import ./forecourts { tick_length }
 import ./state
+import ./ticks { tick_length }
 
 // When the first tick that hasn't been run is due. With a manual clock, there's none.
 pub type Timetable { next_tick: MonotonicTime? = none }

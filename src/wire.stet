@@ -1,10 +1,11 @@
 // The parts of a request, which is a line of words: an address, a command and its arguments.
-import ./authorizations { Authorization, Discount, Expiry, Preset, ticks_per_second }
+import ./authorizations { Authorization, Discount, Expiry, Preset }
 import ./commands
 import ./forecourts { Address }
 import ./fuels { Fuel, Grade, PerGrade }
 import ./money { Limit }
 import ./refusal { Refusal }
+import ./ticks { ticks_per_second }
 
 // The address of the whole forecourt.
 pub const everyone = "*"
