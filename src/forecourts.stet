@@ -106,7 +106,8 @@ pub fn Forecourt.advance(edit self, ticks: Int) {
 // Each pump sets its valves by the pressures that it last read, all of those valves together
 // decide the new pressures, and the fuel flows at those.
 fn Forecourt.tick(edit self) {
-  // **Leak tests.** None runs while anyone has a nozzle up.
+  // **Leak tests.** None runs while anyone has a nozzle up. `time_passed` implies this too, but
+  // it must always hold, so it's said here by itself, where no edit to that long rule can lose it.
   claim if any pump in old @pumps { pump.nozzle is not :hung } {
     not @supply.low.is_testing() and not @supply.high.is_testing()
   }

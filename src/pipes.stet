@@ -76,20 +76,21 @@ pub spec fn stood_idle(before: Pipe, after: Pipe, ticks: Int) -> Bool {
 }
 
 // ## The world
+// A test that ran on across one of these changes would have had two different pipes.
 
 pub fn Pipe.set_stock(edit self, stock: Stock) {
   @stock = stock
-  @watch = :waiting(0)
+  @postpone_test()
 }
 
 pub fn Pipe.set_head(edit self, head: Pressure) {
   @head = head
-  @watch = :waiting(0)
+  @postpone_test()
 }
 
 pub fn Pipe.set_leak(edit self, leak: Leak) {
   @leak = leak
-  @watch = :waiting(0)
+  @postpone_test()
 }
 
 // Abandons a running test, and starts the wait for the next one over.
