@@ -16,7 +16,8 @@ pub type Expiry = Int where 1 <= it <= 3_600
 // An authorization with no time left is withdrawn, so there's no such thing as an expired one.
 pub type TicksLeft = Int where 1 <= it <= 3_600 * ticks_per_second
 
-// A term that wasn't given is none.
+// A limit, and the terms of an AUTH, which are the optional words after it. A term that wasn't
+// given is none.
 pub data Authorization {
   limit: Limit,
   preset: Preset? = none,

@@ -12,10 +12,10 @@ pub spec fn keeps_rules(before: Forecourt, after: Forecourt) -> Bool {
     and every i in 0..pump_count { keeps_sales(before.pumps[i], after.pumps[i]) }
 }
 
-// A sale keeps its terms or gets just a new limit, is counted once, and leaves a pump only as it
-// was when it finished.
+// A sale continues under the same limit or gets just a new one, is counted once, and leaves a pump
+// only as it was when it finished.
 spec fn keeps_sales(before: Pump, after: Pump) -> Bool {
-  (pumps.keeps_terms(before, after) or pumps.keeps_all_but_limit(before, after))
+  (pumps.continues_under_same_limit(before, after) or pumps.keeps_all_but_limit(before, after))
     and pumps.totals_follow_sales(before, after)
     and (before.phase is not :finished(_, _) or after.phase == before.phase or after.phase is :idle)
 }
@@ -128,7 +128,7 @@ pub spec fn pump_ran(before: Pump, after: Pump, supply: Supply, ticks: Int) -> B
   }
 
   keeps_the_rest
-    and pumps.keeps_terms(before, after)
+    and pumps.continues_under_same_limit(before, after)
     and pumps.totals_follow_sales(before, after)
     and (before.nozzle is :lifted(_, some(_)) or meter_stood_still(before, after))
     // **Leaks.** A pipe that has failed its test gives no fuel.

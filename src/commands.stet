@@ -57,7 +57,8 @@ spec fn may_change_phase(request: Request, address: Int, before: Pump, after: Pu
   }
 
   match (before.phase, after.phase) {
-    (:idle, :authorized(terms)) => command == "AUTH" and is_named and asks_for(request, terms)
+    (:idle, :authorized(authorization)) =>
+      command == "AUTH" and is_named and asks_for(request, authorization)
     (:authorized(_), :idle) => command == "STOP"
     (:fueling(earlier), :finished(sale, :stop)) => command == "STOP" and sale == earlier
     (:fueling(earlier), :finished(sale, :hangup)) =>
@@ -111,18 +112,18 @@ spec fn is_setting(request: Request, command: Str, fuel: Str, value: Int) -> Boo
 // ## An authorization's terms
 
 // The authorization has the request's amount and each of its terms, and no others.
-pub spec fn asks_for(request: Request, terms: Authorization) -> Bool {
+pub spec fn asks_for(request: Request, authorization: Authorization) -> Bool {
   is_valid_authorization(request)
-    and argument(request, 0) == some(terms.limit)
-    and are_terms_of(request.arguments[1..], terms)
+    and argument(request, 0) == some(authorization.limit)
+    and are_terms_of(request.arguments[1..], authorization)
 }
 
-pub spec fn are_terms_of(words: [Str], terms: Authorization) -> Bool {
-  (every word in words { is_term_of(word, terms) })
-    and (terms.preset is none or mentions(words, "preset"))
-    and (terms.grades is none or mentions(words, "grades"))
-    and (terms.discount is none or mentions(words, "discount"))
-    and (terms.ticks_left is none or mentions(words, "expires"))
+pub spec fn are_terms_of(words: [Str], authorization: Authorization) -> Bool {
+  (every word in words { is_term_of(word, authorization) })
+    and (authorization.preset is none or mentions(words, "preset"))
+    and (authorization.grades is none or mentions(words, "grades"))
+    and (authorization.discount is none or mentions(words, "discount"))
+    and (authorization.ticks_left is none or mentions(words, "expires"))
 }
 
 pub spec fn term_name(word: Str) -> Str { word.cut('=').0 }
@@ -131,14 +132,14 @@ spec fn mentions(words: [Str], name: Str) -> Bool {
   any word in words { term_name(word) == name }
 }
 
-pub spec fn is_term_of(word: Str, terms: Authorization) -> Bool {
+pub spec fn is_term_of(word: Str, authorization: Authorization) -> Bool {
   value = word.cut('=').1 else return false
   number = value.parse_digits(10) else 0
   match term_name(word) {
-    "preset" => terms.preset is some(volume) and volume == number
-    "grades" => terms.grades is some(named) and lists_just(value.parts(','), named)
-    "discount" => terms.discount is some(tenths) and tenths == number
-    "expires" => terms.ticks_left is some(ticks) and ticks * 100 == number * 1000
+    "preset" => authorization.preset is some(volume) and volume == number
+    "grades" => authorization.grades is some(named) and lists_just(value.parts(','), named)
+    "discount" => authorization.discount is some(tenths) and tenths == number
+    "expires" => authorization.ticks_left is some(ticks) and ticks * 100 == number * 1000
     else => false
   }
 }
@@ -250,7 +251,7 @@ pub spec fn rig_was_heard(request: Request, forecourt: Forecourt) -> Bool {
 // What a pump is like once it has accepted the register's request.
 spec fn took_effect(request: Request, pump: Pump) -> Bool {
   match request.command {
-    "AUTH" => pump.phase is :authorized(terms) and asks_for(request, terms)
+    "AUTH" => pump.phase is :authorized(authorization) and asks_for(request, authorization)
     "LIMIT" => has_limit_of(request, pump)
     "COLLECT" => pump.phase is :idle
     "PRICE" => every grade: Grade {

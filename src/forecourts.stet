@@ -81,10 +81,10 @@ pub fn Forecourt.restart(edit self) {
 pub fn Forecourt.advance(edit self, ticks: Int) {
   claim time_passed(old self, self, max(ticks, 0))
 
-  // **The harm.** A prepayment that has had its time isn't there for whoever comes next.
+  // **No stale prepayment.** A prepayment that has had its time isn't there for whoever comes next.
   claim every i in 0..pump_count {
-    if old @pumps[i].phase is :authorized(terms)
-        and terms.ticks_left is some(left)
+    if old @pumps[i].phase is :authorized(authorization)
+        and authorization.ticks_left is some(left)
         and left <= ticks {
       @pumps[i].phase is not :authorized(_)
     }

@@ -144,12 +144,12 @@ test "a barred grade is like no authorization, to the pipes, a leak and the othe
 
   var allowed = [true; 4], barred = copy unauthorized
   allowed[Int(grade)] = false
-  terms = Authorization { limit: 1000, grades: allowed }
-  barred.pump(1).authorize(terms)
+  authorization = Authorization { limit: 1000, grades: allowed }
+  barred.pump(1).authorize(authorization)
   barred.advance(50)
   unauthorized.advance(50)
 
-  unauthorized.pump(1).authorize(terms)
+  unauthorized.pump(1).authorize(authorization)
   expect barred == unauthorized
 }
 

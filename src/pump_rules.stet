@@ -4,17 +4,16 @@ part of pumps
 
 // ## From an authorization to a finished sale
 
-// **The terms.** A sale begins only under an authorization that allows its grade, with its limit
-// and preset, and the price that's posted then, less its discount. It keeps them, and never loses
-// fuel or disappears before it's finished.
-pub spec fn keeps_terms(before: Pump, after: Pump) -> Bool {
+// **The authorization.** A sale begins only under an authorization that allows its grade, with its
+// limit and preset, and the price that's posted then, less its discount. It keeps them, and never
+// loses fuel or disappears before it's finished. This holds of every change but LIMIT, whose rule
+// is `keeps_all_but_limit`.
+pub spec fn continues_under_same_limit(before: Pump, after: Pump) -> Bool {
   match (before.phase, after.phase) {
     (:idle, :fueling(_) | :finished(_, _)) => false
-    (:authorized(terms), :authorized(later)) => only_aged(terms, later)
-    (:authorized(terms), :fueling(sale) | :finished(sale, _)) => sale.limit == terms.limit
-      and sale.preset == terms.preset
-      and is_allowed(terms, sale.grade)
-      and is_priced(sale, before.prices[Int(sale.grade)], terms)
+    (:authorized(authorization), :authorized(later)) => only_aged(authorization, later)
+    (:authorized(authorization), :fueling(sale) | :finished(sale, _)) =>
+      begins_under(authorization, sale, before.prices[Int(sale.grade)])
     (:fueling(earlier), :fueling(sale) | :finished(sale, _)) => sale.limit == earlier.limit
       and sale.preset == earlier.preset
       and sale.price == earlier.price
@@ -27,17 +26,24 @@ pub spec fn keeps_terms(before: Pump, after: Pump) -> Bool {
   }
 }
 
+spec fn begins_under(authorization: Authorization, sale: Sale, posted: Int) -> Bool {
+  sale.limit == authorization.limit
+    and sale.preset == authorization.preset
+    and is_allowed(authorization, sale.grade)
+    and is_priced(sale, posted, authorization)
+}
+
 // A sale shows what was really taken off, and only if it was given a discount.
-spec fn is_priced(sale: Sale, posted: Int, terms: Authorization) -> Bool {
-  match (terms.discount, sale.discount) {
+spec fn is_priced(sale: Sale, posted: Int, authorization: Authorization) -> Bool {
+  match (authorization.discount, sale.discount) {
     (none, none) => sale.price == posted
     (some(given), some(taken)) => taken == min(given, posted - 1) and sale.price + taken == posted
     else => false
   }
 }
 
-pub spec fn is_allowed(terms: Authorization, grade: Grade) -> Bool {
-  if terms.grades is some(named) { named[Int(grade)] } else { true }
+pub spec fn is_allowed(authorization: Authorization, grade: Grade) -> Bool {
+  if authorization.grades is some(named) { named[Int(grade)] } else { true }
 }
 
 // **The landing.** A sale ends with `preset`, at exactly that volume, if that's less than its money
@@ -72,12 +78,13 @@ pub spec fn totals_follow_sales(before: Pump, after: Pump) -> Bool {
 // **The expiry.** Each tick that gives no fuel comes off an authorization's time, whatever the
 // customer is doing, and the last one withdraws it. Nothing else about the pump changes.
 pub spec fn waited(before: Pump, after: Pump, ticks: Int) -> Bool {
-  :authorized(terms) = before.phase else return after == before
-  left = terms.ticks_left else return after == before
+  :authorized(authorization) = before.phase else return after == before
+  left = authorization.ticks_left else return after == before
   (after.nozzle, after.prices, after.totals, after.locked)
       == (before.nozzle, before.prices, before.totals, before.locked)
     and match after.phase {
-      :authorized(later) => only_aged(terms, later) and later.ticks_left == some(left - ticks)
+      :authorized(later) =>
+        only_aged(authorization, later) and later.ticks_left == some(left - ticks)
       :idle => left <= ticks
       :fueling(_) | :finished(_, _) => false
     }
@@ -99,8 +106,8 @@ spec fn only_aged(earlier: Authorization, later: Authorization) -> Bool {
 // price. The sale runs on if it has room for more, and has landed if it hasn't.
 pub spec fn keeps_all_but_limit(before: Pump, after: Pump) -> Bool {
   match (before.phase, after.phase) {
-    (:authorized(earlier), :authorized(terms)) => terms
-      == Authorization { ..earlier, limit: terms.limit }
+    (:authorized(earlier), :authorized(later)) => later
+      == Authorization { ..earlier, limit: later.limit }
     (:fueling(earlier), :fueling(sale)) => is_same_fill(earlier, sale) and sale.room() > 0
     (:fueling(earlier), :finished(sale, ending)) =>
       is_same_fill(earlier, sale) and has_landed(sale, ending)
@@ -117,7 +124,7 @@ spec fn is_same_fill(earlier: Sale, later: Sale) -> Bool {
 pub spec fn Pump.limit(self) -> Int? {
   match @phase {
     :idle => none
-    :authorized(terms) => terms.limit
+    :authorized(authorization) => authorization.limit
     :fueling(sale) | :finished(sale, _) => sale.limit
   }
 }
@@ -136,7 +143,7 @@ pub spec fn Pump.can_take_limit(self, limit: Limit) -> Bool {
 // Whether a customer who has chosen this grade is entitled to more fuel.
 pub spec fn is_owed(phase: Phase, grade: Grade) -> Bool {
   match phase {
-    :authorized(terms) => is_allowed(terms, grade)
+    :authorized(authorization) => is_allowed(authorization, grade)
     :fueling(sale) => sale.room() > 0
     :idle | :finished(_, _) => false
   }

@@ -45,7 +45,7 @@ pub type Pump {
   locked: PerGrade<Bool> = [false; 4],  // the blends that it has failed to hold
 }
   claim if @phase is :fueling(sale) { @nozzle is :lifted(grade, _) and grade == sale.grade }
-  claim every method except [set_limit] { keeps_terms(old self, self) }
+  claim every method except [set_limit] { continues_under_same_limit(old self, self) }
   claim every method { totals_follow_sales(old self, self) }
   claim every method except [collect] {
     if old @phase is :finished(_, _) { @phase == old @phase }
@@ -116,12 +116,12 @@ pub fn Pump.set_price(edit self, grade: Grade, price: Price) {
   @prices[Int(grade)] = price
 }
 
-pub fn Pump.authorize(edit self, terms: Authorization) {
+pub fn Pump.authorize(edit self, authorization: Authorization) {
   claim succeeds == (old @phase is :idle)
-  claim if succeeds { @phase == :authorized(terms) }
+  claim if succeeds { @phase == :authorized(authorization) }
 
   if @phase is not :idle { fail Refusal.busy }
-  @phase = :authorized(terms)
+  @phase = :authorized(authorization)
 }
 
 // Changes the limit of an unused authorization or a running sale.
@@ -133,14 +133,14 @@ pub fn Pump.set_limit(edit self, limit: Limit) {
     self == old self
   }
 
-  // **The harm.** A customer never owes more than the new limit, or is turned away while it has a
-  // cent to spare.
+  // **A fair limit.** A customer never owes more than the new limit, or is turned away while it has
+  // a cent to spare.
   claim if old @phase is :fueling(sale) and sale.amount() > limit { fails }
   claim if old @phase is :fueling(sale) and sale.amount() < limit { succeeds }
 
   match @phase {
     :idle => fail Refusal.nosale
-    :authorized(terms) => @phase = :authorized(Authorization { ..terms, limit })
+    :authorized(authorization) => @phase = :authorized(Authorization { ..authorization, limit })
     :fueling(current) => {
       sale = current.with_limit(limit) else fail Refusal.exceeded
       @phase = :fueling(sale)
@@ -217,7 +217,8 @@ fn Pump.demand(self) -> (Sale, Notch)? {
   :lifted(grade, some(notch)) = @nozzle else return none
   if @is_locked(grade) { return none }
   match @phase {
-    :authorized(terms) if terms.allows(grade) => (Sale(grade, @price(grade), terms), notch)
+    :authorized(authorization) if authorization.allows(grade) =>
+      (Sale(grade, @price(grade), authorization), notch)
     :fueling(sale) => (sale, notch)
     :idle | :authorized(_) | :finished(_, _) => none
   }
@@ -269,10 +270,10 @@ pub fn Pump.dispense(edit self, last_read: Pressures, actual: Pressures, stock: 
 pub fn Pump.count_down(edit self) {
   claim waited(old self, self, 1)
 
-  :authorized(terms) = @phase else return
-  ticks = terms.ticks_left else return
+  :authorized(authorization) = @phase else return
+  ticks = authorization.ticks_left else return
   @phase = match TicksLeft.of(ticks - 1) {
-    some(left) => :authorized(Authorization { ..terms, ticks_left: left })
+    some(left) => :authorized(Authorization { ..authorization, ticks_left: left })
     none => :idle
   }
 }

@@ -62,8 +62,8 @@ pub fn run(edit forecourt: Forecourt, request: Request) -> Text {
 
   match request.command {
     "AUTH" => {
-      terms = request.authorization()
-      forecourt.pump(request.pump()).authorize(terms)
+      authorization = request.authorization()
+      forecourt.pump(request.pump()).authorize(authorization)
     }
     "LIMIT" => {
       limit = Limit.of(wire.number(request.one_argument())) else fail Refusal.args
@@ -73,7 +73,7 @@ pub fn run(edit forecourt: Forecourt, request: Request) -> Text {
       number = wire.number(request.one_argument())
       edit pump = forecourt.pump(request.pump())
       (sale, ending) = pump.collect(number)
-      return "{describe(number, sale)} end={ending.name}"
+      return "{describe_sale(number, sale)} end={ending.name}"
     }
     "PRICE" => {
       (octane, digits) = request.two_arguments()
@@ -109,27 +109,28 @@ fn status(pump: Pump) -> Text {
   match pump.phase {
     :idle if pump.nozzle is :lifted(_, _) => "calling {nozzle}{choice}"
     :idle => "idle {nozzle}"
-    :authorized(terms) => "authorized {nozzle}{choice} {describe_terms(terms)}"
-    :fueling(sale) => "fueling {nozzle} {describe(pump.finished_sales() + 1, sale)}"
+    :authorized(authorization) =>
+      "authorized {nozzle}{choice} {describe_authorization(authorization)}"
+    :fueling(sale) => "fueling {nozzle} {describe_sale(pump.finished_sales() + 1, sale)}"
     :finished(sale, ending) =>
-      "finished {nozzle} {describe(pump.finished_sales(), sale)} end={ending.name}"
+      "finished {nozzle} {describe_sale(pump.finished_sales(), sale)} end={ending.name}"
   }
 }
 
-fn describe_terms(terms: Authorization) -> Text {
-  octanes = Grade.all.filter(grade => terms.allows(grade)).map(grade => "{grade.octane}")
-  "limit={terms.limit}"
-    + if_given("preset", terms.preset)
-    + if_given("grades", terms.grades.map(_ => octanes.join(",")))
-    + if_given("discount", terms.discount)
-    + if_given("expires", terms.seconds_left())
+fn describe_authorization(authorization: Authorization) -> Text {
+  octanes = Grade.all.filter(grade => authorization.allows(grade)).map(grade => "{grade.octane}")
+  "limit={authorization.limit}"
+    + if_given("preset", authorization.preset)
+    + if_given("grades", authorization.grades.map(_ => octanes.join(",")))
+    + if_given("discount", authorization.discount)
+    + if_given("expires", authorization.seconds_left())
 }
 
-fn describe(number: Int, sale: Sale) -> Text {
-  terms = "sale={number} grade={sale.grade.octane} price={sale.price} limit={sale.limit}"
+fn describe_sale(number: Int, sale: Sale) -> Text {
+  "sale={number} grade={sale.grade.octane} price={sale.price} limit={sale.limit}"
     + if_given("preset", sale.preset)
     + if_given("discount", sale.discount)
-  "{terms} volume={sale.volume()} amount={sale.amount()} low={sale.fuel.low} high={sale.fuel.high}"
+    + " volume={sale.volume()} amount={sale.amount()} low={sale.fuel.low} high={sale.fuel.high}"
 }
 
 fn if_given<T: Shown>(name: Str, term: T?) -> Text {

@@ -25,12 +25,12 @@ test "a poll follows a sale from the call to the collection" {
   expect forecourt.ask("3 POLL") == "authorized nozzle=up grade=89 limit=2000"
 
   forecourt.advance(1)
-  terms = "sale=1 grade=89 price=1699 limit=2000"
-  expect forecourt.ask("3 POLL") == "fueling nozzle=up {terms} volume=63 amount=11 low=42 high=21"
+  heading = "sale=1 grade=89 price=1699 limit=2000"
+  expect forecourt.ask("3 POLL") == "fueling nozzle=up {heading} volume=63 amount=11 low=42 high=21"
   expect forecourt.ask("3 TOTALS 89") == "sales=0 volume=0 amount=0"
 
   forecourt.advance(300)
-  sale = "{terms} volume=11772 amount=2000 low=7848 high=3924 end=limit"
+  sale = "{heading} volume=11772 amount=2000 low=7848 high=3924 end=limit"
   expect forecourt.ask("3 POLL") == "finished nozzle=up {sale}"
   expect forecourt.ask("3 TOTALS 89") == "sales=1 volume=11772 amount=2000"
   expect forecourt.ask("3 COLLECT 1") == sale

@@ -24,13 +24,13 @@ pub type Sale {
 
 pub Sale is store.Row
 
-pub fn Sale.new(grade: Grade, posted: Price, terms: Authorization) -> Sale {
-  // **The harm.** A discount never raises the price, or takes off more than it says.
-  claim posted - (terms.discount else 0) <= result.price <= posted
+pub fn Sale.new(grade: Grade, posted: Price, authorization: Authorization) -> Sale {
+  // **An honest discount.** A discount never raises the price, or takes off more than it says.
+  claim posted - (authorization.discount else 0) <= result.price <= posted
 
-  price = max(posted - (terms.discount else 0), 1)
-  discount: Reduction? = if terms.discount is none { none } else { posted - price }
-  Sale { grade, price, limit: terms.limit, preset: terms.preset, discount }
+  price = max(posted - (authorization.discount else 0), 1)
+  discount: Reduction? = if authorization.discount is none { none } else { posted - price }
+  Sale { grade, price, limit: authorization.limit, preset: authorization.preset, discount }
 }
 
 // Returns none if the sale already has more fuel than that limit buys.
@@ -111,7 +111,8 @@ fn is_within_tolerance(grade: Grade, fuel: Mix) -> Bool {
   error_in_thirds.abs() <= if grade.is_blend() { 3 * tolerance } else { 0 }
 }
 
-// **The harm.** Once a customer has two litres, their octane is within 0.075 of the one they chose.
+// **The octane.** Once a customer has two litres, their octane is within 0.075 of the one they
+// chose.
 pub proof fn octane_is_as_sold(sale: Sale) {
   spec octane_times_volume = 87 * sale.fuel.low + 93 * sale.fuel.high
   spec error = (octane_times_volume - sale.grade.octane * sale.volume()).abs()

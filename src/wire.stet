@@ -50,27 +50,30 @@ pub fn Request.authorization(self) -> Authorization {
   claim if succeeds { commands.asks_for(self, result) }
 
   [cents, ..] = @arguments[..] else fail Refusal.args
-  var terms = Authorization { limit: Limit.of(number(cents)) else fail Refusal.args }
+  var authorization = Authorization { limit: Limit.of(number(cents)) else fail Refusal.args }
   words = @arguments[1..]
   for at, word in words {
-    invariant commands.are_valid_terms(words[..at]) and commands.are_terms_of(words[..at], terms)
+    invariant commands.are_valid_terms(words[..at])
+      and commands.are_terms_of(words[..at], authorization)
 
-    add_term(edit terms, word)
+    add_term(edit authorization, word)
   }
 
-  terms
+  authorization
 }
 
-fn add_term(edit terms: Authorization, word: Str) {
+fn add_term(edit authorization: Authorization, word: Str) {
   (name, some(value)) = word.cut('=') else fail Refusal.args
   match name {
-    "preset" if terms.preset is none =>
-      terms.preset = Preset.of(number(value)) else fail Refusal.args
-    "grades" if terms.grades is none => terms.grades = grades(value)
-    "discount" if terms.discount is none =>
-      terms.discount = Discount.of(number(value)) else fail Refusal.args
-    "expires" if terms.ticks_left is none =>
-      terms.ticks_left = ticks_per_second * (Expiry.of(number(value)) else fail Refusal.args)
+    "preset" if authorization.preset is none =>
+      authorization.preset = Preset.of(number(value)) else fail Refusal.args
+    "grades" if authorization.grades is none => authorization.grades = grades(value)
+    "discount" if authorization.discount is none =>
+      authorization.discount = Discount.of(number(value)) else fail Refusal.args
+    "expires" if authorization.ticks_left is none => {
+      seconds = Expiry.of(number(value)) else fail Refusal.args
+      authorization.ticks_left = ticks_per_second * seconds
+    }
     else => fail Refusal.args
   }
 }
