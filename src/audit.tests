@@ -1,7 +1,10 @@
 // Random days on a small forecourt, audited by a register that knows only what the replies say.
 import random
 import /test/replies { field }
+import ./forecourts { Forecourt }
 import ./register
+import ./rig
+import ./wire
 
 const octanes = [87, 89, 91, 93]
 const pumps_in_use = 3
@@ -151,7 +154,27 @@ fn Audit.check_totals(self, edit forecourt: Forecourt) {
 
 // Plays a rig command. Many are refused, such as to lift a nozzle that's up.
 fn Forecourt.play(edit self, line: Str) {
-  run(edit self, wire.split(line)) catch e { expect e is :lifted | :hung }
+  rig.run(edit self, wire.split(line)) catch e { expect e is :lifted | :hung }
+}
+
+// Each is picked in proportion to its weight.
+table Action    | weight: Int {
+  authorize     | 3
+  collect       | 2
+  reprice       | 1
+  stop_or_reset | 1
+  lift          | 3
+  squeeze       | 4
+  release       | 1
+  hang_up       | 1
+  set_pressure  | 1
+  maybe_restart | 1
+  advance       | 6
+}
+
+fn pick_action(edit rng: random.Rng) -> Action {
+  tickets = Action.all.flat_map(action => List.filled(action.weight, action))
+  tickets[rng.below(tickets.size)]
 }
 
 // Returns how many milliseconds passed.
@@ -163,34 +186,34 @@ fn take_random_step(
 ) -> Int {
   pump = audit.address
   octane = octanes[rng.below(4)]
-  match rng.below(24) {
-    0..=2 => {
+  match pick_action(edit rng) {
+    :authorize => {
       var offer = Offer { limit: 1 + rng.below(200) }
       if has_terms { offer.add_random_terms(edit rng) }
       is_accepted = forecourt.ask("{pump} AUTH {offer.limit}{offer.terms()}") is not none
       expect is_accepted == (audit.offer is none)
       if is_accepted { audit.offer = offer }
     }
-    3..=4 => audit.collect(edit forecourt)
-    5 => {
+    :collect => audit.collect(edit forecourt)
+    :reprice => {
       price = [1, 1599, 5000, 9999][rng.below(4)]
       _ = forecourt.answer("{pump} PRICE {octane} {price}")
       audit.posted[octane] = price
     }
-    6 => if rng.below(4) == 0 {
+    :stop_or_reset => if rng.below(4) == 0 {
       audit.stop(edit forecourt, "{pump}")
     } else {
       _ = forecourt.answer("{pump} RESET")
     }
-    7..=9 => forecourt.play("{pump} LIFT {octane}")
-    10..=13 => forecourt.play("{pump} SQUEEZE {1 + rng.below(3)}")
-    14 => forecourt.play("{pump} RELEASE")
-    15 => forecourt.play("{pump} HANG")
-    16 => forecourt.play(
+    :lift => forecourt.play("{pump} LIFT {octane}")
+    :squeeze => forecourt.play("{pump} SQUEEZE {1 + rng.below(3)}")
+    :release => forecourt.play("{pump} RELEASE")
+    :hang_up => forecourt.play("{pump} HANG")
+    :set_pressure => forecourt.play(
       "* PRESSURE {["low", "high"][rng.below(2)]} {[0, 5, 60, 300, 400][rng.below(5)]}"
     )
-    17 => if rng.below(8) == 0 { forecourt.restart() }
-    else => {
+    :maybe_restart => if rng.below(8) == 0 { forecourt.restart() }
+    :advance => {
       ms = 100 * rng.below(40)
       forecourt.play("* ADVANCE {ms}")
       return ms
