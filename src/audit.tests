@@ -2,23 +2,19 @@
 import random
 import /test/replies { field }
 import ./forecourts { Forecourt }
-import ./register
+import ./helpers { ask }
 import ./rig
 import ./wire
 
 const octanes = [87, 89, 91, 93]
 const pumps_in_use = 3
 
-fn Forecourt.ask(edit self, line: Str) -> Text? {
-  {
-    request = wire.split(line)
-    register.query(self, request) else register.run(edit self, request)
-  } catch _ {
-    none
-  }
+// For a request that has to be accepted.
+fn Forecourt.answer(edit self, line: Str) -> Text {
+  answer = ask(edit self, line)
+  if answer.starts_with("ERR") { panic("{line} got {answer}") }
+  answer
 }
-
-fn Forecourt.answer(edit self, line: Str) -> Text { @ask(line) else panic("{line} was refused") }
 
 fn volume_bought(cents: Int, price: Int) -> Int {
   (F64(cents * 10_000) / F64(price)).round().to_int() else panic("no volume")
@@ -115,9 +111,9 @@ fn Audit.poll(edit self, edit forecourt: Forecourt) {
 }
 
 fn Audit.collect(edit self, edit forecourt: Forecourt) {
-  sale = forecourt.ask("{@address} COLLECT {@collected.size + 1}")
-  expect sale == @held
-  @collected.push(sale else return)
+  expect ask(edit forecourt, "{@address} COLLECT {@collected.size + 1}")
+    == (@held else "ERR nosale")
+  @collected.push(@held else return)
   @held = none
   @offer = none
   @fixed_posted = none
@@ -132,7 +128,7 @@ fn Audit.change_limit(edit self, edit forecourt: Forecourt, edit rng: random.Rng
     is_due = field(status, "volume") <= volume_bought(limit, field(status, "price"))
   }
 
-  expect (forecourt.ask("{@address} LIMIT {limit}") is not none) == is_due
+  expect ask(edit forecourt, "{@address} LIMIT {limit}").starts_with("ERR") != is_due
   if is_due and edit @offer is some(offer) { offer.limit = limit }
   @poll(edit forecourt)
 }
@@ -190,9 +186,9 @@ fn take_random_step(
     :authorize => {
       var offer = Offer { limit: 1 + rng.below(200) }
       if has_terms { offer.add_random_terms(edit rng) }
-      is_accepted = forecourt.ask("{pump} AUTH {offer.limit}{offer.terms()}") is not none
-      expect is_accepted == (audit.offer is none)
-      if is_accepted { audit.offer = offer }
+      answer = ask(edit forecourt, "{pump} AUTH {offer.limit}{offer.terms()}")
+      expect answer == if audit.offer is none { "" } else { "ERR busy" }
+      if audit.offer is none { audit.offer = offer }
     }
     :collect => audit.collect(edit forecourt)
     :reprice => {

@@ -1,11 +1,15 @@
 import ./authorizations { Authorization }
-import ./money { Limit }
+import ./helpers { squeeze }
 import ./sales { Sale }
 
-fn Forecourt.start(edit self, address: Address, grade: Grade, limit: Limit = 999_999) {
-  @pump(address).authorize(Authorization { limit })
-  @lift(address, grade)
-  @pump(address).set_trigger(3)
+fn Forecourt.start(
+  edit self,
+  address: Address,
+  grade: Grade,
+  authorization: Authorization = Authorization { limit: 999_999 },
+) {
+  @pump(address).authorize(authorization)
+  squeeze(edit self, address, grade)
 }
 
 fn Forecourt.sale(self, address: Address) -> Sale {
@@ -49,7 +53,7 @@ test "a full forecourt with healthy pipes never loses a blend" (
   var forecourt = Forecourt {}
   for index, grade in grades {
     if index == first_wave { forecourt.advance(10) }
-    forecourt.start(index + 1, grade, 300 + 10 * index)
+    forecourt.start(index + 1, grade, Authorization { limit: 300 + 10 * index })
   }
 
   forecourt.advance(250)
@@ -77,7 +81,7 @@ test "a weak pipe holds a blend for one customer, and loses it when others draw 
 // Starts a sale whose authorization buys `volume`, at the highest price.
 fn Forecourt.start_small(edit self, address: Address, grade: Grade, volume: Int) {
   @pump(address).set_price(grade, 9999)
-  @start(address, grade, volume)
+  @start(address, grade, Authorization { limit: volume })
 }
 
 // At 3 kPa a pipe can pass a millilitre, but only until a valve opens.
@@ -101,9 +105,7 @@ test "a blend with a dead pipe lands on a preset only within tolerance" {
   var forecourt = Forecourt {}
   preset = each(75, 76)
   forecourt.supply.high.set_head(0)
-  forecourt.pump(1).authorize(Authorization { limit: 5000, preset })
-  forecourt.lift(1, :midgrade)
-  forecourt.pump(1).set_trigger(3)
+  forecourt.start(1, :midgrade, Authorization { limit: 5000, preset })
   forecourt.advance(100)
   expect forecourt.pump(1).phase
     == :finished(forecourt.sale(1), if preset == 75 { :preset } else { :blend })
@@ -139,8 +141,7 @@ test "a barred grade is like no authorization, to the pipes, a leak and the othe
   var unauthorized = Forecourt {}
   for fuel in Fuel.all { unauthorized.supply.pipe(fuel).set_leak(6_000) }
   if each(false, true) { unauthorized.start(2, :plus) }
-  unauthorized.lift(1, grade)
-  unauthorized.pump(1).set_trigger(3)
+  squeeze(edit unauthorized, 1, grade)
 
   var allowed = [true; 4], barred = copy unauthorized
   allowed[Int(grade)] = false
@@ -168,7 +169,7 @@ test "whatever keeps the fuel from flowing, an authorization expires on time, as
     }
     :locked | :spent => {
       if holdup is :locked { forecourt.supply.high.set_head(0) }
-      forecourt.start(1, :midgrade, 100)
+      forecourt.start(1, :midgrade, Authorization { limit: 100 })
       forecourt.advance(100)
       _ = forecourt.pump(1).collect(1)
       if holdup is :locked { forecourt.pump(1).hang_up() }
@@ -196,8 +197,7 @@ test "working the nozzle doesn't put off an expiry" {
   forecourt.pump(1).authorize(Authorization { limit: 1000, ticks_left: 10 })
   for _ in 0..10 {
     expect forecourt.pump(1).phase is :authorized(_)
-    forecourt.lift(1, :plus)
-    forecourt.pump(1).set_trigger(3)
+    squeeze(edit forecourt, 1, :plus)
     forecourt.pump(1).hang_up()
     forecourt.advance(1)
   }
@@ -207,9 +207,7 @@ test "working the nozzle doesn't put off an expiry" {
 
 test "a sale that has begun never expires, however long it pauses" {
   var forecourt = Forecourt {}
-  forecourt.pump(1).authorize(Authorization { limit: 1000, ticks_left: 1 })
-  forecourt.lift(1, :regular)
-  forecourt.pump(1).set_trigger(3)
+  forecourt.start(1, :regular, Authorization { limit: 1000, ticks_left: 1 })
   forecourt.advance(1)
   forecourt.pump(1).set_trigger(none)
   forecourt.advance(36_000)
@@ -273,7 +271,7 @@ test "a customer cuts a leak test short and is served, and it starts over when t
   forecourt.advance(159)
   expect forecourt.supply.low.is_testing()
 
-  forecourt.start(1, :midgrade, 1000)
+  forecourt.start(1, :midgrade, Authorization { limit: 1000 })
   forecourt.advance(1000)
   expect forecourt.pump(1).phase is :finished(_, :limit)
   expect forecourt.supply.low.verdict is :untested

@@ -1,48 +1,44 @@
 import ./forecourts { pump_count }
-
-// Returns the answer, or "ERR" and the reason.
-fn Forecourt.ask(edit self, line: Str) -> Text {
-  {
-    request = wire.split(line)
-    query(self, request) else run(edit self, request)
-  } catch e {
-    "ERR {e.name}"
-  }
-}
+import ./helpers { ask, squeeze }
 
 fn Forecourt.serve_customer(edit self, address: forecourts.Address, grade: Grade, ticks: Int) {
-  @lift(address, grade)
-  @pump(address).set_trigger(3)
+  squeeze(edit self, address, grade)
   @advance(ticks)
 }
 
 test "a poll follows a sale from the call to the collection" {
   var forecourt = Forecourt {}
-  expect forecourt.ask("3 POLL") == "idle nozzle=down"
+  expect ask(edit forecourt, "3 POLL") == "idle nozzle=down"
   forecourt.serve_customer(3, :midgrade, 5)
-  expect forecourt.ask("3 POLL") == "calling nozzle=up grade=89"
-  expect forecourt.ask("3 AUTH 2000") == ""
-  expect forecourt.ask("3 POLL") == "authorized nozzle=up grade=89 limit=2000"
+  expect ask(edit forecourt, "3 POLL") == "calling nozzle=up grade=89"
+  expect ask(edit forecourt, "3 AUTH 2000") == ""
+  expect ask(edit forecourt, "3 POLL") == "authorized nozzle=up grade=89 limit=2000"
 
   forecourt.advance(1)
   heading = "sale=1 grade=89 price=1699 limit=2000"
-  expect forecourt.ask("3 POLL") == "fueling nozzle=up {heading} volume=63 amount=11 low=42 high=21"
-  expect forecourt.ask("3 TOTALS 89") == "sales=0 volume=0 amount=0"
+  expect ask(edit forecourt, "3 POLL")
+    == "fueling nozzle=up {heading} volume=63 amount=11 low=42 high=21"
+  expect ask(edit forecourt, "3 TOTALS 89") == "sales=0 volume=0 amount=0"
 
   forecourt.advance(300)
   sale = "{heading} volume=11772 amount=2000 low=7848 high=3924 end=limit"
-  expect forecourt.ask("3 POLL") == "finished nozzle=up {sale}"
-  expect forecourt.ask("3 TOTALS 89") == "sales=1 volume=11772 amount=2000"
-  expect forecourt.ask("3 COLLECT 1") == sale
-  expect forecourt.ask("3 POLL") == "idle nozzle=up"
-  expect forecourt.ask("* TANK low") == "stock=19992152 pressure=300 testing=no verdict=untested"
-  expect forecourt.ask("* TANK high") == "stock=19996076 pressure=300 testing=no verdict=untested"
+  expect ask(edit forecourt, "3 POLL") == "finished nozzle=up {sale}"
+  expect ask(edit forecourt, "3 TOTALS 89") == "sales=1 volume=11772 amount=2000"
+  expect ask(edit forecourt, "3 COLLECT 1") == sale
+  expect ask(edit forecourt, "3 POLL") == "idle nozzle=up"
+  expect ask(edit forecourt, "* TANK low")
+    == "stock=19992152 pressure=300 testing=no verdict=untested"
+  expect ask(edit forecourt, "* TANK high")
+    == "stock=19996076 pressure=300 testing=no verdict=untested"
 }
 
 test "every query answers for the pump that it names, and for no other" {
   address = forecourts.Address.of(each(1..=pump_count)) else panic("no such pump")
   var forecourt = Forecourt {}
-  for line in ["PRICE 91 9999", "AUTH 999999"] { expect forecourt.ask("{address} {line}") == "" }
+  for line in ["PRICE 91 9999", "AUTH 999999"] {
+    expect ask(edit forecourt, "{address} {line}") == ""
+  }
+
   forecourt.supply.low.set_head(0)
   forecourt.serve_customer(address, :plus, 100)
 
@@ -54,46 +50,47 @@ test "every query answers for the pump that it names, and for no other" {
     ("TOTALS 91", "sales=1 volume=74 amount=74", "sales=0 volume=0 amount=0"),
   ] {
     for asked in 1..=pump_count {
-      expect forecourt.ask("{asked} {query}") == if asked == address { its_own } else { the_others }
+      expect ask(edit forecourt, "{asked} {query}")
+        == if asked == address { its_own } else { the_others }
     }
   }
 
-  expect forecourt.ask("{address} COLLECT 1") == sale
+  expect ask(edit forecourt, "{address} COLLECT 1") == sale
 }
 
 test "a stop is for one pump, or for all of them" {
   var forecourt = Forecourt {}
-  for address in 1..=3 { expect forecourt.ask("{address} AUTH 2000") == "" }
+  for address in 1..=3 { expect ask(edit forecourt, "{address} AUTH 2000") == "" }
   forecourt.serve_customer(1, :regular, 5)
   forecourt.serve_customer(2, :regular, 5)
 
-  expect forecourt.ask("1 STOP") == ""
-  expect forecourt.ask("1 POLL").ends_with("end=stop")
-  expect forecourt.ask("2 POLL").starts_with("fueling")
-  expect forecourt.ask("3 POLL") == "authorized nozzle=down limit=2000"
+  expect ask(edit forecourt, "1 STOP") == ""
+  expect ask(edit forecourt, "1 POLL").ends_with("end=stop")
+  expect ask(edit forecourt, "2 POLL").starts_with("fueling")
+  expect ask(edit forecourt, "3 POLL") == "authorized nozzle=down limit=2000"
 
-  expect forecourt.ask("* STOP") == ""
-  expect forecourt.ask("2 POLL").ends_with("end=stop")
-  expect forecourt.ask("3 POLL") == "idle nozzle=down"
+  expect ask(edit forecourt, "* STOP") == ""
+  expect ask(edit forecourt, "2 POLL").ends_with("end=stop")
+  expect ask(edit forecourt, "3 POLL") == "idle nozzle=down"
 }
 
 test "the register sees why a grade is off sale, and can reset a failed blend" {
   var forecourt = Forecourt {}
   forecourt.supply.low.set_head(0)
-  expect forecourt.ask("1 AUTH 2000") == ""
+  expect ask(edit forecourt, "1 AUTH 2000") == ""
   forecourt.serve_customer(1, :plus, 100)
-  expect forecourt.ask("1 POLL").ends_with("end=blend")
-  expect forecourt.ask("1 GRADES") == "87=ok 89=ok 91=blend 93=ok"
-  expect forecourt.ask("1 RESET") == ""
-  expect forecourt.ask("1 GRADES") == "87=ok 89=ok 91=ok 93=ok"
+  expect ask(edit forecourt, "1 POLL").ends_with("end=blend")
+  expect ask(edit forecourt, "1 GRADES") == "87=ok 89=ok 91=blend 93=ok"
+  expect ask(edit forecourt, "1 RESET") == ""
+  expect ask(edit forecourt, "1 GRADES") == "87=ok 89=ok 91=ok 93=ok"
 
   forecourt.supply.low.set_stock(0)
-  expect forecourt.ask("1 GRADES") == "87=empty 89=empty 91=empty 93=ok"
+  expect ask(edit forecourt, "1 GRADES") == "87=empty 89=empty 91=empty 93=ok"
 }
 
 test "a refused request is told why, and changes nothing" {
   var forecourt = Forecourt {}
-  expect forecourt.ask("2 AUTH 999999") == ""
+  expect ask(edit forecourt, "2 AUTH 999999") == ""
   before = forecourt
   for (line, reason) in [
     ("1 LIFT 87", "unknown"),
@@ -119,7 +116,7 @@ test "a refused request is told why, and changes nothing" {
     ("2 AUTH 100", "busy"),
     ("2 COLLECT 1", "nosale"),
   ] {
-    expect forecourt.ask(line) == "ERR {reason}"
+    expect ask(edit forecourt, line) == "ERR {reason}"
     expect forecourt == before
   }
 }
@@ -127,8 +124,8 @@ test "a refused request is told why, and changes nothing" {
 test "a poll lists the allowed grades in ascending order, even if that's all four" {
   (sent, shown) = each(("93", "93"), ("91,87", "87,91"), ("93,91,89,87", "87,89,91,93"))
   var forecourt = Forecourt {}
-  expect forecourt.ask("1 AUTH 1000 grades={sent}") == ""
-  expect forecourt.ask("1 POLL") == "authorized nozzle=down limit=1000 grades={shown}"
+  expect ask(edit forecourt, "1 AUTH 1000 grades={sent}") == ""
+  expect ask(edit forecourt, "1 POLL") == "authorized nozzle=down limit=1000 grades={shown}"
 }
 
 test "a running sale shows what its discount really took off, which may be nothing" {
@@ -140,12 +137,13 @@ test "a running sale shows what its discount really took off, which may be nothi
   )
   var forecourt = Forecourt {}
   for line in ["1 AUTH 1000 discount=100", "1 PRICE 87 {posted}"] {
-    expect forecourt.ask(line) == ""
+    expect ask(edit forecourt, line) == ""
   }
 
-  expect forecourt.ask("1 POLL") == "authorized nozzle=down limit=1000 discount=100"
+  expect ask(edit forecourt, "1 POLL") == "authorized nozzle=down limit=1000 discount=100"
   forecourt.serve_customer(1, :regular, 1)
-  expect forecourt.ask("1 POLL").starts_with("fueling nozzle=up sale=1 grade=87 {charged} volume=")
+  expect ask(edit forecourt, "1 POLL")
+    .starts_with("fueling nozzle=up sale=1 grade=87 {charged} volume=")
 }
 
 test "a preset is compared with what the money buys at the discounted price" {
@@ -154,9 +152,9 @@ test "a preset is compared with what the money buys at the discounted price" {
     (10_000, "volume=10000 amount=1000 low=10000 high=0 end=limit"),
   )
   var forecourt = Forecourt {}
-  expect forecourt.ask("1 AUTH 1000 preset={preset} discount=599") == ""
+  expect ask(edit forecourt, "1 AUTH 1000 preset={preset} discount=599") == ""
   forecourt.serve_customer(1, :regular, 600)
-  expect forecourt.ask("1 POLL").ends_with("preset={preset} discount=599 {ending}")
+  expect ask(edit forecourt, "1 POLL").ends_with("preset={preset} discount=599 {ending}")
 }
 
 test "terms may come in any order, and a poll shows just those that were given, in its own" {
@@ -167,20 +165,21 @@ test "terms may come in any order, and a poll shows just those that were given, 
     )
     shown = terms.filter(term => sent.has(term))
     var forecourt = Forecourt {}
-    reply = forecourt.ask("1 AUTH 1000 {sent.join(" ")}")
+    reply = ask(edit forecourt, "1 AUTH 1000 {sent.join(" ")}")
     if sent.size > shown.size {
       expect reply == "ERR args"
     } else {
-      expect forecourt.ask("1 POLL") == "authorized nozzle=down limit=1000 {shown.join(" ")}".trim()
+      expect ask(edit forecourt, "1 POLL")
+        == "authorized nozzle=down limit=1000 {shown.join(" ")}".trim()
     }
   }
 }
 
 test "a bad term is refused, even at a busy pump, and changes nothing" {
   var forecourt = Forecourt {}
-  expect forecourt.ask("7 AUTH 1000") == ""
+  expect ask(edit forecourt, "7 AUTH 1000") == ""
   forecourt.serve_customer(7, :regular, 600)
-  expect forecourt.ask("8 AUTH 1000 preset=9999999") == ""
+  expect ask(edit forecourt, "8 AUTH 1000 preset=9999999") == ""
   before = forecourt
   for terms in [
     "preset=0",
@@ -218,42 +217,45 @@ test "a bad term is refused, even at a busy pump, and changes nothing" {
     "discount=5 preset=5 discount=6",
   ] {
     for pump in [7, 8, 9] {
-      expect forecourt.ask("{pump} AUTH 1000 {terms}") == "ERR args"
+      expect ask(edit forecourt, "{pump} AUTH 1000 {terms}") == "ERR args"
     }
   }
 
-  expect forecourt.ask("9 AUTH preset=5000") == "ERR args"
-  expect forecourt.ask("9 AUTH preset=5000 1000") == "ERR args"
-  expect forecourt.ask("7 AUTH 1000 preset=1") == "ERR busy"
+  expect ask(edit forecourt, "9 AUTH preset=5000") == "ERR args"
+  expect ask(edit forecourt, "9 AUTH preset=5000 1000") == "ERR args"
+  expect ask(edit forecourt, "7 AUTH 1000 preset=1") == "ERR busy"
   expect forecourt == before
 }
 
 test "a bad amount for a limit is refused, whatever the pump is doing, and changes nothing" {
   var forecourt = Forecourt {}
-  for line in ["2 AUTH 1000", "3 AUTH 1000", "4 AUTH 1"] { expect forecourt.ask(line) == "" }
+  for line in ["2 AUTH 1000", "3 AUTH 1000", "4 AUTH 1"] { expect ask(edit forecourt, line) == "" }
   for address in [3, 4] { forecourt.serve_customer(address, :regular, 5) }
   before = forecourt
   for index, state in ["idle", "authorized", "fueling", "finished"] {
-    expect forecourt.ask("{index + 1} POLL").starts_with(state)
+    expect ask(edit forecourt, "{index + 1} POLL").starts_with(state)
     for amount in ["", "0", "-5", "+500", "5.00", "1000000", "99999999999999999999", "500 500"] {
-      expect forecourt.ask("{index + 1} LIMIT {amount}") == "ERR args"
+      expect ask(edit forecourt, "{index + 1} LIMIT {amount}") == "ERR args"
     }
   }
 
-  for address in ["*", "0", "33"] { expect forecourt.ask("{address} LIMIT 500") == "ERR address" }
+  for address in ["*", "0", "33"] {
+    expect ask(edit forecourt, "{address} LIMIT 500") == "ERR address"
+  }
+
   expect forecourt == before
 }
 
 test "a limit may be at either end of its range, or the same as before" {
   var forecourt = Forecourt {}
-  expect forecourt.ask("32 AUTH 1000") == ""
+  expect ask(edit forecourt, "32 AUTH 1000") == ""
   for limit in [1000, 1, 999_999] {
-    expect forecourt.ask("32 LIMIT {limit}") == ""
-    expect forecourt.ask("32 POLL") == "authorized nozzle=down limit={limit}"
+    expect ask(edit forecourt, "32 LIMIT {limit}") == ""
+    expect ask(edit forecourt, "32 POLL") == "authorized nozzle=down limit={limit}"
   }
 
   forecourt.serve_customer(32, :regular, 5)
   before = forecourt
-  expect forecourt.ask("32 LIMIT 999999") == ""
+  expect ask(edit forecourt, "32 LIMIT 999999") == ""
   expect forecourt == before
 }
