@@ -1,13 +1,14 @@
 # Blending fuel pumps
 
-A simulated forecourt, for developers of a filling station's register. Its 32 pumps blend four grades (87, 89, 91 and 93 octane) from two shared tanks, `low` and `high`. They slow down to land on a prepaid amount or a preset volume, and hold each sale until it's collected. Your register talks to one TCP port, and your tests play the customers on another, the *rig*.
+This server simulates a filling station's pumps, so that you can develop and test its register without real ones. Its 32 pumps blend four grades (87, 89, 91 and 93 octane) from two shared tanks, `low` and `high`. They slow down to land on a prepaid amount, and hold each sale until it's collected. Your register talks to one TCP port, and your tests play the customers on another, the *rig*.
+
+## Running it
+This builds the server, and starts it on a new forecourt. It prints a line for each port once that's open.
 
     stet build
-    tmp/main --listen 127.0.0.1:7000 --rig 127.0.0.1:7001 --clock manual
+    tmp/main --listen 127.0.0.1:7000 --rig 127.0.0.1:7001 --clock manual --data "$(mktemp -d)"
 
-It prints a line for each port once that's open. Without `--clock manual`, time also passes by itself. Everything is saved in the folder `--data` (`data` by default), so use a new folder for a new forecourt. There's no sign-in, so listen only where you trust everyone.
-
-This sells $20 of 89 octane, from bash in another terminal:
+This then sells $20 of 89 octane, from bash in another terminal. The comments show the replies.
 
     exec 3<>/dev/tcp/127.0.0.1/7000 4<>/dev/tcp/127.0.0.1/7001
     register() { echo "$1" >&3; read -r reply <&3; echo "$reply"; }
@@ -21,6 +22,10 @@ This sells $20 of 89 octane, from bash in another terminal:
     rig '1 HANG'            # 1 OK
     register '1 COLLECT 1'  # 1 OK sale=1 grade=89 price=1699 limit=2000 volume=11772 amount=2000 low=7848 high=3924 end=limit
     register '1 TOTALS 89'  # 1 OK sales=1 volume=11772 amount=2000
+
+With `--clock manual`, time passes only when the rig advances it, and without that it also passes by itself. Everything is saved in the folder that `--data` names, which is `data` by default. There's no sign-in, so listen only where you trust everyone.
+
+The server exits with 0 when SIGTERM stops it. It exits with 2 for a bad option, 3 if another server is using the data, 4 if the data is damaged, and 1 for any other failure, such as a port that's taken.
 
 ## The protocol
 The protocol is our own, and not a maker's or IFSF. A request is one line: an address, a command and its arguments. The address is a pump from 1 to 32 (`N` below), or `*` for the forecourt. Each gets one line in reply, in order, which is the address and then `OK …` or `ERR reason`. You may send several together, and each is answered before the next is begun. Volumes are in millilitres, amounts in cents, and prices in tenths of a cent a litre.
@@ -39,14 +44,15 @@ The protocol is our own, and not a maker's or IFSF. A request is one line: an ad
 | `N TOTALS grade` | Returns the lifetime `sales= volume= amount=`. A sale counts from when it finishes |
 | `* TANK fuel` | Returns `stock= pressure= testing=yes\|no verdict=untested\|passed\|failed` |
 
+### Terms and limits
 An `AUTH` may have each of these terms once, in any order, as in `1 AUTH 5000 grades=87,89 expires=60`. They belong to that one authorization and its sale. A term that's unknown, repeated, malformed or out of range gets `ERR args`, even at a busy pump.
 
 | Term | What it does |
 |-|-|
 | `preset=millilitres` | From 1 to 9999999. If that's less than the money buys, the sale lands on it and ends with `preset`. Otherwise it ends with `limit` |
-| `grades=87,89` | One to four different grades. Any other gives no fuel, as at a pump that isn't authorized, and the customer can hang up and choose again. `GRADES` isn't affected |
+| `grades=87,89` | One to four different grades. Any other gives no fuel, lowers no pressure and feeds no leak, and the customer can hang up and choose again. `GRADES` isn't affected |
 | `discount=tenths` | From 1 to 9999. It comes off the price that's posted when fuel begins to flow, and never brings it under 1. The charge, the volume that the money buys and the totals go by that price |
-| `expires=seconds` | From 1 to 3600. If no fuel has flowed in that much of the forecourt's time, the authorization is withdrawn and leaves no sale. A sale that has begun never expires |
+| `expires=seconds` | From 1 to 3600. If no fuel has flowed in that much of the forecourt's time, the authorization is withdrawn and leaves no sale. Fuel in its last 100 ms is in time, and a sale that has begun never expires |
 
 `LIMIT` gives the whole new limit, which may be higher than the old one, lower or the same. The sale slows down for it and lands on it as if it had been authorized for that, or on its preset if that now comes first. It's still one sale, with its number, price, discount and preset, and an unused authorization keeps its terms and the time that it has left. The new limit survives a restart, and ends with that authorization or sale. A bad amount gets `ERR args`, whatever the pump is doing.
 
@@ -56,6 +62,7 @@ An `AUTH` may have each of these terms once, in any order, as in `1 AUTH 5000 gr
 | `ERR finished` | The pump holds a finished sale, so hand any extra cash back |
 | `ERR exceeded` | The sale already has more fuel than that amount buys. **It runs on under its old limit,** so send `STOP` to end it. A cent more than it has cost by then is always enough, but that cost itself may not be, since it's rounded |
 
+### Polls
 A poll returns one of these. Sales are numbered from 1 at each pump.
 
     idle nozzle=up|down
@@ -66,6 +73,7 @@ A poll returns one of these. Sales are numbered from 1 at each pump.
 
 A poll shows just the terms that were given. `grades=` is ascending, even if it names all four, and `expires=` is the seconds left, rounded up. In a sale, `price=` is what's charged, and `discount=` is what was really taken off, which may be 0.
 
+### The rig
 | The rig sends | What it does |
 |-|-|
 | `N LIFT grade`, `N HANG` | Lifts the nozzle and chooses a grade, or hangs it up |
@@ -75,6 +83,7 @@ A poll shows just the terms that were given. `grades=` is ascending, even if it 
 | `* LEAK fuel rate` | Makes a pipe leak up to 100000 mL a minute. 0 mends it |
 | `* ADVANCE milliseconds` | Lets up to an hour pass at once, in multiples of 100 ms |
 
+### Errors
 The reasons for `ERR` are `args`, `address`, `busy` (the pump has an authorization or a sale), `collected`, `nosale`, `finished`, `exceeded`, `lifted` and `hung`, and none of those changes anything. It's safe to repeat a `COLLECT`, but the repeat gets `ERR collected` and not the sale, so record the sale from the poll first. A line that isn't a command of that port gets `? ERR unknown`, and the connection is closed.
 
 **After `ERR down` (it couldn't save) or a lost reply, poll until the reply is `OK`** to see what happened. The change may go either way, but the first `OK` settles it, and no restart alters that. While the server can't tell whether a command or a tick of the clock was saved, every valid `POLL`, `PRICES`, `GRADES`, `TOTALS` and `TANK` gets `ERR down`, on every connection, which stays open. They're answered again within 5 seconds of the disk's recovery, with no other command needed. A disk that's only full or slow doesn't stop them.
@@ -88,61 +97,33 @@ Know these limits:
 - **Blending.** Each customer lowers the pressure for the others. A pump makes up its ratio's error every 100 ms, and slows one fuel when the other can't keep up. If the high-octane fuel would stray over 25 mL from its share, the sale ends with `blend`, and that grade is off sale at that pump until a `RESET`. To see it, send `* PRESSURE high 0` during a sale of 89. The tolerance is the same under any terms, so a blend of up to 75 mL may be all of one fuel.
 - **Landing.** The flow tapers over the last 1.3 L before the limit or the preset, and the last 120 mL come at 3.6 L/min. A `LIMIT` that's nearer than that cuts the taper short, and one that buys just the fuel so far ends the sale at once with `limit`, even if the trigger is released. The charge is rounded to the nearest cent.
 - **Empty tanks.** Sales that need the fuel end with `supply`, and its grades are off sale until it's restocked.
-- **Leaks.** Once every nozzle has been down for 10 s, each pipe is sealed for 6 s. A lifted nozzle cuts that short at once, however briefly it's up. A leak of 190 mL a minute or more fails, which shuts the pipe until it passes a later test. A pipe under 100 kPa isn't tested and keeps its last verdict, so it may go on selling with any leak.
+- **Leaks.** Once every nozzle has been down for 10 s, each pipe is sealed for 6 s. A lifted nozzle cuts that short at once and starts the wait over, however briefly it's up. A leak of 190 mL a minute or more fails, which shuts the pipe until it passes a later test. A pipe under 100 kPa isn't tested and keeps its last verdict, so it may go on selling with any leak.
 - **Restarts.** A running sale ends with `power` and is held. Everything else is kept, including an authorization's terms and the time that it has left.
 
-## What's proved
-Every change to the saved forecourt is a command, the passing of time or a restart, and goes through one function in src/state.stet. Every query goes through one other. src/commands.stet and src/changes.stet say what each may do. These rules are about the saved forecourt. That the replies report it correctly is only tested.
+## What's proved, and what's only tested
+In short, it's proved that no sale costs more than its limit, that a sale keeps its price, that the sales add up exactly to the totals, and that each command changes only what it should. The proofs are about the forecourt that's saved. It's only tested that the replies report it correctly, that the pumps blend well, and that it survives crashes and a failing disk.
 
-**Sales**
-- A sale never costs more than its limit, which is its authorization's unless `LIMIT` has changed it, and one that ends with `limit` costs exactly that. The charge is within half a cent of volume times price.
-- A sale begins only under an authorization, at the price that's posted when its first fuel flows, less that authorization's discount and never under 1. It keeps that price. It gains fuel only while its trigger is squeezed, and its end leaves the nozzle dead until it's hung up.
-- A finished sale stays as it is until the register sends `COLLECT` with that pump's address and its number, and the pump can't be authorized meanwhile.
-- A pump's totals start at zero, grow by exactly each sale as it finishes, and move in no other way.
-- The last 120 mL before a sale's current limit or its preset, whichever is first, come in doses of at most 6 mL. That makes 3.6 L/min at one dose a tick (100 ms), but that rate is only tested.
+`stet prove` checks the proofs, and `stet test --scripts` runs the tests.
 
-**Terms**
-- A sale has its authorization's preset, and never passes it. One that ends with `preset` has exactly that volume, which is less than its money buys. One that ends with `limit` has all that its money buys.
-- No sale is of a grade that its authorization bars. A customer who chooses such a grade opens no valve and feeds no leak.
-- A sale records what its discount really took off, and has no discount unless its own authorization did.
-- Until its sale begins, an authorization with an expiry loses 100 ms at each tick, whatever the customer does, and never gets any back. The last tick withdraws it, and changes nothing else at that pump. Time never withdraws one sooner, or one that has no expiry.
+### Proved
+- **Money.** A sale never costs more than its current limit, and one that ends with `limit` costs exactly that. Its price is the one posted as its first fuel flowed, less its own discount. The charge is within half a cent of volume times price.
+- **Totals.** A finished sale stays as it is until a `COLLECT` names it, and the pump can't be authorized meanwhile. The totals start at zero, grow by exactly each sale as it finishes, and move in no other way.
+- **Terms.** A sale begins only under an authorization, which only `AUTH` makes, with just the limit and the terms that were sent. It never passes its preset, and isn't of a barred grade. Time withdraws an unused authorization exactly at its expiry.
+- **New limits.** Only a `LIMIT` for that pump changes a limit, and the price, the terms and the fuel so far stay the same. A valid one is accepted exactly when the pump has an unused authorization, or a running sale with no more fuel than the new amount buys.
+- **Commands.** A command leaves the pumps that it doesn't address as they were, and a refused one changes nothing. The register's valid commands are accepted if the pump is ready for them, and every accepted command takes effect. A restart ends each running sale where it was, and keeps the rest of each pump.
+- **Flow.** A sale gains fuel only while its trigger is squeezed, and its last 120 mL come in doses of at most 6 mL. While the pressures hold steady, an authorized customer who is squeezing gets fuel or has their blend stopped, if their grade is on sale and either of its fuels has 3 kPa.
+- **Grades.** A grade is off sale exactly when one of its own fuels is empty or has failed a leak test, or that pump has stopped that blend and hasn't been reset. A sale ends by itself only at its limit or its preset, or for such trouble with its own grade.
+- **Tanks and leaks.** A tank falls by exactly what the sales gained and its leak lost, and otherwise changes only by `STOCK`. Leak tests keep the schedule above and never run while a nozzle is up. Only a whole test changes a verdict, it fails exactly the leaks of 190 mL a minute or more, and no sale gains fuel from a pipe that has failed.
 
-**Changing a limit**
-- A limit changes only when the register sends `LIMIT` to that pump, and then to the amount that it names.
-- An unused authorization keeps its other terms and its time. A running sale keeps its grade, price, discount, preset and fuel, and is counted once, when it finishes. `LIMIT` ends it only if the new amount buys no more fuel than it already has.
-- A valid `LIMIT` is accepted exactly when the pump has an unused authorization, or a running sale with no more fuel than the new amount buys. So a running sale always takes a limit that's above its cost so far, and never one that's below.
+The proofs begin with a request that's been split into words, and end with the forecourt that's handed to the store, which they trust to save a change whole or not at all. They don't cover `ERR down`. No change to the forecourt panics, unless a lifetime total or a sale's number overflows 64 bits. The exact rules are in src/commands.stet, src/changes.stet and src/pump_rules.stet.
 
-**Commands**
-- Only the register's `AUTH` for that pump makes an authorization, with the amount and the terms that it names, and no others. One with a bad term is refused. A posted price changes only by a `PRICE` for that pump (or `*`) and grade, to the price that it names.
-- A command leaves every pump that it doesn't address just as it was, with its totals and any held sale. A refused one changes nothing.
-- A valid `PRICE`, `STOP` or `RESET` is accepted and takes effect. So is a valid `AUTH` at a free pump, and a `COLLECT` of the sale that's held.
-- A rig command for a nozzle, a tank or a pipe takes effect if it's accepted.
-- A restart ends each running sale where it was, and keeps the rest of each pump.
+### Checked as it runs
+A blend is always within 25 mL of its recipe, and 87 and 93 have none of the other fuel, because each tick's fuel is checked before it's delivered. It's proved that a blend is stopped only if it would fail that check. Saved data is checked as it's read, so that no sale in it is over its limit or its preset, or out of tolerance.
 
-**Blends and grades**
-- A blend is always within 25 mL of its recipe, and 87 and 93 have none of the other fuel. That's because each tick's fuel is checked before it's delivered, and a blend is stopped only if that fuel would break this. That the pump mixes well enough not to be stopped is only tested.
-- A grade is off sale exactly when one of its own fuels is empty or has failed a leak test, or that pump has stopped that blend and hasn't been reset. A sale ends by itself only at its limit or preset, or for such trouble with its own grade.
-- In a tick in which the pressures hold steady, a customer who is authorized for their grade and squeezing gets fuel or has their blend stopped, if that grade is on sale and either of its fuels has 3 kPa. That includes the last tick before an expiry.
-
-**Tanks and leaks**
-- A tank falls by exactly what the sales gained and its leak lost, and changes otherwise only by `STOCK`. A leak loses its rate in each tick that sells its fuel, never more, and nothing while nobody who is entitled to that fuel is squeezing for it.
-- No leak test is running while a nozzle is up, even between ticks. A lifted nozzle starts the wait over.
-- A pipe with fuel in its tank and at least 100 kPa is tested from the 10th second to the 16th after every nozzle is down. Only a whole test changes its verdict, which fails exactly the leaks of 190 mL a minute or more. No sale gains fuel from a pipe that has failed.
-
-**Where the proofs stop.** They begin with a request that's been split into words and passed to that function, and end with the forecourt that's handed to the store. They trust the store to save a change whole or not at all. They don't cover `ERR down`, which a valid command can get, and after which its change may have been saved. That queries are refused until that's settled is only tested. They're about changes that finish, and no change panics unless a lifetime total or a sale's number overflows 64 bits.
-
-## What's checked as it runs
-- Each tick's fuel, against the tolerance.
-- Saved data, as it's read: no sale is over its limit or its preset, or out of tolerance.
-
-## What's only tested
-- That a pump holds a blend at all, on a quiet forecourt or a busy one. The proofs would allow it to stop every blend.
-- That sales reach their limits or presets or are stopped while the pressures change.
-- That a sale ends with `supply` when a tank that it needs runs dry, and that a blend which is off sale for one fuel gets none of the other.
-- That a sale whose limit was changed flows tick for tick as one that was authorized for it, and speeds up again if it was slowing down.
-- The flow that each notch gives, and how the customers lower the pressure, including that one with a barred grade doesn't.
-- The protocol: splitting a line, that each port takes just its own commands, the reason for each refusal or grade that's off sale, that valid rig commands are accepted, the limits on a connection, and that every reply prints the right pump's numbers and terms.
-- That the server applies a restart as it starts, that the real clock ticks on time, and that a command takes effect between its request and its reply.
-- That a restart keeps whatever a query showed, and the totals add up, when the disk fails to sync or to truncate. Also that queries are refused while a change is in doubt, and answered once the disk recovers or if it's only full.
-- That data which was saved before there were terms still opens.
-- Clients that race, that sales, new limits and totals survive crashes, power failures and a full disk, and that a crash loses the reply to at most one change on each connection.
+### Only tested
+- **The pumps.** The proofs would let a pump stop every blend, so only tests show that it holds one, on a quiet forecourt or a busy one. They also show that sales land or are stopped while the pressures change, that a dry tank ends them with `supply`, and that a blend which is off sale gets neither fuel.
+- **The rates.** Tests check the flow of each notch and of a landing, how customers lower the pressure, and that a sale with a new limit flows as if it had been authorized for that.
+- **The protocol.** Tests check how a line is split, which commands each port takes, and that the rig's valid ones are accepted. They check the numbers and the reasons in the replies, the limits on a connection and the exit codes.
+- **Time and races.** Tests show that the real clock ticks on time, that a command takes effect between its request and its reply, and that racing registers each get a right answer.
+- **Crashes and disks.** Tests show that the server applies a restart as it starts, and that sales, limits and totals survive crashes, power failures and a full disk. A crash loses the reply to at most one change on each connection. Queries are refused while a change is in doubt and answered once the disk recovers, and a restart keeps whatever they showed.
+- **Old data.** A test opens data that was saved before authorizations had terms.
