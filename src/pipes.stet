@@ -79,18 +79,18 @@ pub spec fn stood_idle(before: Pipe, after: Pipe, ticks: Int) -> Bool {
 // A test that ran on across one of these changes would have had two different pipes.
 
 pub fn Pipe.set_stock(edit self, stock: Stock) {
-  @stock = stock
   @postpone_test()
+  @stock = stock
 }
 
 pub fn Pipe.set_head(edit self, head: Pressure) {
-  @head = head
   @postpone_test()
+  @head = head
 }
 
 pub fn Pipe.set_leak(edit self, leak: Leak) {
-  @leak = leak
   @postpone_test()
+  @leak = leak
 }
 
 // Abandons a running test, and starts the wait for the next one over.
