@@ -32,7 +32,7 @@ SPEC.md and README.md give the rest.
 - A pipe with no pressure (under 3 kPa) doesn't take a grade off sale. The grade that's all that fuel just doesn't flow. A blend drifts on its other fuel, and lands on its limit or preset if that's within tolerance, or else is stopped. If neither pipe has pressure, it waits.
 - When a tank runs dry, the pumps with the lowest addresses get its last fuel.
 - Only a nozzle that's up puts off a leak test, and an unused authorization or an uncollected sale doesn't. That has no time limit, so one nozzle that's left up can leave a leak unfound or a mended pipe shut.
-- Each pipe is tested once in each idle spell, and again 10 s after the rig changes its stock, pressure or leak. One whose tank is empty isn't tested, and keeps its last verdict.
+- Each pipe is tested once in each idle spell, and again 10 s after the rig changes its stock, pressure or leak.
 - A leak drains the tank only while a customer is drawing that fuel, or trying to from a pipe with no pressure.
 - The pressure that `TANK` reports is that of the latest tick.
 

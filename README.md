@@ -2,6 +2,8 @@
 
 This server simulates a filling station's pumps, so that you can develop and test its register without real ones. Its 32 pumps blend four grades (87, 89, 91 and 93 octane) from two shared tanks, `low` and `high`. They slow down to land on a prepaid amount, and hold each sale until it's collected. Your register talks to one TCP port, and your tests play the customers on another, the *rig*.
 
+It's proved that no sale costs more than its limit, that a sale keeps its price, and that the sales add up exactly to the lifetime totals. It's only tested that the replies report them correctly, that the pumps blend well, and that the sales survive a crash. The last section has the details.
+
 ## Running it
 This builds the server, and starts it on a new forecourt. It prints a line for each port once that's open.
 
@@ -97,21 +99,19 @@ Know these limits:
 - **Blending.** Each customer lowers the pressure for the others. A pump makes up its ratio's error every 100 ms, and slows one fuel when the other can't keep up. If the high-octane fuel would stray over 25 mL from its share, the sale ends with `blend`, and that grade is off sale at that pump until a `RESET`. To see it, send `* PRESSURE high 0` during a sale of 89. The tolerance is the same under any terms, so a blend of up to 75 mL may be all of one fuel.
 - **Landing.** The flow tapers over the last 1.3 L before the limit or the preset, and the last 120 mL come at 3.6 L/min. A `LIMIT` that's nearer than that cuts the taper short, and one that buys just the fuel so far ends the sale at once with `limit`, even if the trigger is released. The charge is rounded to the nearest cent.
 - **Empty tanks.** Sales that need the fuel end with `supply`, and its grades are off sale until it's restocked.
-- **Leaks.** Once every nozzle has been down for 10 s, each pipe is sealed for 6 s. A lifted nozzle cuts that short at once and starts the wait over, however briefly it's up. A leak of 190 mL a minute or more fails, which shuts the pipe until it passes a later test. A pipe under 100 kPa isn't tested and keeps its last verdict, so it may go on selling with any leak.
+- **Leaks.** Once every nozzle has been down for 10 s, each pipe is sealed for 6 s. A lifted nozzle cuts that short at once and starts the wait over, however briefly it's up. A leak of 190 mL a minute or more fails, which shuts the pipe until it passes a later test. A pipe whose tank is empty, or that's under 100 kPa, isn't tested and keeps its last verdict. So a weak pipe may go on selling with any leak.
 - **Restarts.** A running sale ends with `power` and is held. Everything else is kept, including an authorization's terms and the time that it has left.
 
 ## What's proved, and what's only tested
-In short, it's proved that no sale costs more than its limit, that a sale keeps its price, that the sales add up exactly to the totals, and that each command changes only what it should. The proofs are about the forecourt that's saved. It's only tested that the replies report it correctly, that the pumps blend well, and that it survives crashes and a failing disk.
-
-`stet prove` checks the proofs, and `stet test --scripts` runs the tests.
+The proofs are about the forecourt that's saved. They cover its money, its fuel and what each command may change, and tests cover the network, the clock and the disk around it. `stet prove` checks the proofs, and `stet test --scripts` runs the tests.
 
 ### Proved
-- **Money.** A sale never costs more than its current limit, and one that ends with `limit` costs exactly that. Its price is the one posted as its first fuel flowed, less its own discount. The charge is within half a cent of volume times price.
+- **Money.** A sale never costs more than its current limit, and one that ends with `limit` costs exactly that. Its price is the one posted as its first fuel flowed, less its own discount and never under 1. The charge is within half a cent of volume times price.
 - **Totals.** A finished sale stays as it is until a `COLLECT` names it, and the pump can't be authorized meanwhile. The totals start at zero, grow by exactly each sale as it finishes, and move in no other way.
 - **Terms.** A sale begins only under an authorization, which only `AUTH` makes, with just the limit and the terms that were sent. It never passes its preset, and isn't of a barred grade. Time withdraws an unused authorization exactly at its expiry.
 - **New limits.** Only a `LIMIT` for that pump changes a limit, and the price, the terms and the fuel so far stay the same. A valid one is accepted exactly when the pump has an unused authorization, or a running sale with no more fuel than the new amount buys.
 - **Commands.** A command leaves the pumps that it doesn't address as they were, and a refused one changes nothing. The register's valid commands are accepted if the pump is ready for them, and every accepted command takes effect. A restart ends each running sale where it was, and keeps the rest of each pump.
-- **Flow.** A sale gains fuel only while its trigger is squeezed, and its last 120 mL come in doses of at most 6 mL. While the pressures hold steady, an authorized customer who is squeezing gets fuel or has their blend stopped, if their grade is on sale and either of its fuels has 3 kPa.
+- **Flow.** A sale gains fuel only while its trigger is squeezed, and the last 120 mL before its limit or its preset come in doses of at most 6 mL. While the pressures hold steady, an authorized customer who is squeezing gets fuel or has their blend stopped, if their grade is on sale and either of its fuels has 3 kPa.
 - **Grades.** A grade is off sale exactly when one of its own fuels is empty or has failed a leak test, or that pump has stopped that blend and hasn't been reset. A sale ends by itself only at its limit or its preset, or for such trouble with its own grade.
 - **Tanks and leaks.** A tank falls by exactly what the sales gained and its leak lost, and otherwise changes only by `STOCK`. Leak tests keep the schedule above and never run while a nozzle is up. Only a whole test changes a verdict, it fails exactly the leaks of 190 mL a minute or more, and no sale gains fuel from a pipe that has failed.
 
@@ -121,7 +121,7 @@ The proofs begin with a request that's been split into words, and end with the f
 A blend is always within 25 mL of its recipe, and 87 and 93 have none of the other fuel, because each tick's fuel is checked before it's delivered. It's proved that a blend is stopped only if it would fail that check. Saved data is checked as it's read, so that no sale in it is over its limit or its preset, or out of tolerance.
 
 ### Only tested
-- **The pumps.** The proofs would let a pump stop every blend, so only tests show that it holds one, on a quiet forecourt or a busy one. They also show that sales land or are stopped while the pressures change, that a dry tank ends them with `supply`, and that a blend which is off sale gets neither fuel.
+- **The pumps.** The proofs would let a pump stop every blend, so only tests show that it holds one, on a quiet forecourt or a busy one. They also show that sales land or are stopped while the pressures change, that a dry tank ends them with `supply`, and that a blend which is off sale for one fuel gets none of the other.
 - **The rates.** Tests check the flow of each notch and of a landing, how customers lower the pressure, and that a sale with a new limit flows as if it had been authorized for that.
 - **The protocol.** Tests check how a line is split, which commands each port takes, and that the rig's valid ones are accepted. They check the numbers and the reasons in the replies, the limits on a connection and the exit codes.
 - **Time and races.** Tests show that the real clock ticks on time, that a command takes effect between its request and its reply, and that racing registers each get a right answer.
